@@ -1,0 +1,68 @@
+// The part of a cluster's interconnect that still works. Failed cables are left out when it's
+// built, so nothing that follows can use one.
+
+pub type Port = u32
+
+// These are positions in a Fabric's lists. They're narrow because the tables hold millions of them.
+pub type SwitchId = u32
+pub type ChannelId = u32
+
+pub data Host { name: Text, switch: SwitchId, port: Port }
+
+// One direction of a cable between two switches. It leaves `from` by `port`.
+pub data Channel { from: SwitchId, port: Port, to: SwitchId }
+
+pub type Fabric {
+  pub readonly switches: List<Text>,
+  pub readonly hosts: List<Host>,
+  // They're sorted by switch and port, and those that leave switch s begin at first_channel[s].
+  pub readonly channels: List<Channel>,
+  pub readonly first_channel: List<Size>,
+}
+
+pub data End { switch: SwitchId, port: Port }
+pub data Cable { a: End, b: End }
+
+pub fn Fabric.new(take switches: List<Text>, take hosts: List<Host>, cables: [Cable]) -> Fabric {
+  var channels = List<Channel>()
+  for cable in cables {
+    channels.push(Channel { from: cable.a.switch, port: cable.a.port, to: cable.b.switch })
+    channels.push(Channel { from: cable.b.switch, port: cable.b.port, to: cable.a.switch })
+  }
+
+  channels.sort_by(channel => (channel.from, channel.port))
+  first_channel: List<Size> = List.filled_by(
+    switches.size + 1,
+    switch => channels.partition_point(channel => channel.from < switch),
+  )
+
+  Fabric { switches, hosts, channels, first_channel }
+}
+
+// Groups the switches into islands, which are joined within by working cables and cut off from each
+// other. Returns a number for each switch, which is the first switch of its island.
+pub fn Fabric.islands(self) -> List<SwitchId> {
+  var island = List.filled_by(@switches.size, switch => SwitchId(switch))
+  var pending = List<SwitchId>()
+  for start in 0..@switches.size {
+    if island[start] != start { continue }
+    pending.push(SwitchId(start))
+    while pending.pop() is some(switch) {
+      for channel in @channels[@first_channel[switch]..@first_channel[switch + 1]] {
+        if island[channel.to] == start { continue }
+        island[channel.to] = SwitchId(start)
+        pending.push(channel.to)
+      }
+    }
+  }
+
+  island
+}
+
+// Returns the positions of the hosts, in groups that can reach each other.
+pub fn Fabric.host_groups(self) -> List<List<Int>> {
+  island = @islands()
+  var groups = Map<SwitchId, List<Int>>()
+  for id, host in @hosts { groups.get_or_insert(island[host.switch], []).push(id) }
+  groups.values()
+}

@@ -1,0 +1,43 @@
+// These tests run the real main on a simulated machine.
+import server/scenarios { CommandResult, run_command }
+
+const split = """
+  switch a
+  switch b
+  switch c
+  host cy c:1
+  host ann a:1
+  host bob b:1
+  host di b:2 failed
+  cable a:3 b:4
+  cable b:3 c:3 failed
+  """
+
+fn with_tool(scene: fn()) {
+  scenarios.run(main, autostart: false, files: [("split", split)], scene)
+}
+
+test "hosts that the damage has cut off are named" with scenarios {
+  with_tool(() => {
+    result = run_command("split")
+    expect result.exit_code == 0
+    expect result.stderr.lines()[..3] == [
+      "wiring: 3 switches, 4 hosts, 6 cables (2 failed)",
+      "warning: no working cable to di",
+      "warning: cut off from the largest group of hosts: cy",
+    ]
+  })
+}
+
+fn refusal(message: Str) -> CommandResult {
+  CommandResult { exit_code: 2, stderr: "cluster-routes: {message}\n" }
+}
+
+test "bad input exits with 2" with scenarios {
+  with_tool(() => {
+    expect run_command("x") == refusal("\"x\": no such file or folder")
+    expect run_command("", input: "") == refusal("the wiring has no hosts")
+    expect run_command("", input: "switch a\nhost h b:1")
+      == refusal("line 2: no earlier line declares that switch")
+  })
+}

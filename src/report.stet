@@ -1,0 +1,25 @@
+// Puts the results into words for the operator.
+import ./wiring { Wiring }
+
+pub fn describe_wiring(wiring: Wiring) -> Text {
+  fabric = wiring.fabric
+  hosts = fabric.hosts.size + wiring.unplugged_hosts.size
+  cables = fabric.channels.size / 2 + fabric.hosts.size + wiring.failed_cables
+  var text = "wiring: {fabric.switches.size.with_noun("switch", "switches")}, "
+  text.add("{hosts.with_noun("host")}, {cables.with_noun("cable")} ")
+  text.add("({wiring.failed_cables.with_commas()} failed)")
+
+  if not wiring.unplugged_hosts.is_empty() {
+    text.add("\nwarning: no working cable to {wiring.unplugged_hosts.join(", ")}")
+  }
+
+  var groups = fabric.host_groups()
+  groups.sort_by_int(group => -group.size)
+  for rank, group in groups {
+    if rank == 0 { continue }
+    names = group.map(id => fabric.hosts[id].name)
+    text.add("\nwarning: cut off from the largest group of hosts: {names.join(", ")}")
+  }
+
+  text
+}

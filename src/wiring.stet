@@ -1,0 +1,94 @@
+// Reads the description of a cluster's wiring. README.md gives the format.
+
+import ./fabric { Cable, End, Fabric, Host, Port, SwitchId }
+
+// What works, and what doesn't. An unplugged host is one whose own cable has failed.
+pub data Wiring { fabric: Fabric, failed_cables: Int, unplugged_hosts: List<Text> }
+
+pub table Problem | message: Str {
+  not_utf8        | "the line isn't UTF-8"
+  unknown_line    | "expected 'switch NAME', 'host NAME SWITCH:PORT' or 'cable SWITCH:PORT SWITCH:PORT'"
+  bad_name        | "a name can't have a colon or a control character in it"
+  repeated_name   | "that name is already taken"
+  bad_end         | "expected SWITCH:PORT, with a port from 0 to 4294967295"
+  unknown_switch  | "no earlier line declares that switch"
+  port_in_use     | "that port already has a cable in it"
+}
+
+pub data BadLine { number: Int, problem: Problem }
+
+type Reader {
+  switches: Map<Text, SwitchId> = Map(),
+  names: Set<Text> = Set(),
+  used_ports: Set<End> = Set(),
+  hosts: List<Host> = [],
+  cables: List<Cable> = [],
+  failed_cables: Int = 0,
+  unplugged_hosts: List<Text> = [],
+}
+
+pub fn parse(input: [u8]) -> Wiring {
+  var reader = Reader {}, number = 0
+  for line in input.split('\n') {
+    number += 1
+    reader.read_line(line) catch problem { fail BadLine { number, problem } }
+  }
+
+  Wiring {
+    fabric: Fabric(reader.switches.keys(), reader.hosts, reader.cables),
+    failed_cables: reader.failed_cables,
+    unplugged_hosts: reader.unplugged_hosts,
+  }
+}
+
+fn Reader.read_line(edit self, line: [u8]) {
+  (content, _) = line.cut('#')
+  text = content.utf8() else fail Problem.not_utf8
+  match text.words().list() {
+    [] => {}
+    ["switch", name] => {
+      @claim_name(name)
+      @switches[name] = SwitchId(@switches.size)
+    }
+    ["host", name, place] => {
+      @claim_name(name)
+      end = @claim_port(place)
+      @hosts.push(Host { name, switch: end.switch, port: end.port })
+    }
+    ["host", name, place, "failed"] => {
+      @claim_name(name)
+      _ = @claim_port(place)
+      @unplugged_hosts.push(name)
+      @failed_cables += 1
+    }
+    ["cable", a, b] => {
+      cable = Cable { a: @claim_port(a), b: @claim_port(b) }
+      @cables.push(cable)
+    }
+    ["cable", a, b, "failed"] => {
+      _ = @claim_port(a)
+      _ = @claim_port(b)
+      @failed_cables += 1
+    }
+    else => fail Problem.unknown_line
+  }
+}
+
+fn Reader.claim_name(edit self, name: Str) {
+  for letter in name.chars {
+    if letter == ':' or letter.is_unsafe_to_print() { fail Problem.bad_name }
+  }
+
+  if not @names.add(name) { fail Problem.repeated_name }
+}
+
+// Reads SWITCH:PORT. A failed cable still fills its ports.
+fn Reader.claim_port(edit self, place: Str) -> End {
+  (name, some(digits)) = place.cut(':') else fail Problem.bad_end
+  number = digits.parse_digits(10) else fail Problem.bad_end
+  port = Port.of(number) else fail Problem.bad_end
+  switch = @switches.get(name) else fail Problem.unknown_switch
+  end = End { switch, port }
+  if not @used_ports.add(end) { fail Problem.port_in_use }
+  end
+}
