@@ -3,6 +3,8 @@ import cli
 import io
 import system
 import ./report
+import ./routing
+import ./tables
 import ./wiring { Wiring }
 
 const program = "cluster-routes"
@@ -10,12 +12,13 @@ const program = "cluster-routes"
 // Builds deadlock-free forwarding tables for a cluster's interconnect.
 data Options {
   wiring: cli.File?,  // the switches, hosts and cables (standard input if it's left out)
+  out: cli.File?,     // where to write the tables, in place of standard output
 }
 
-Options is cli.Cli { wiring as "WIRING" }
+Options is cli.Cli { wiring as "WIRING", out as "-o --out FILE" }
 
 // The ways that a run can fail. Each one holds the message for the user.
-type Failure = bad_input(Text)
+type Failure = bad_input(Text) | write_failed(Text)
 
 fn read_wiring(path: Path?) -> Wiring {
   input = io.reader_or_stdin(path).read_all() catch e { fail Failure.bad_input("{e}") }
@@ -31,9 +34,26 @@ fn read_wiring(path: Path?) -> Wiring {
   cluster
 }
 
+fn refuse_to_overwrite(source: Path?, out: Path?) {
+  (some(read_from), some(write_to)) = (source, out) else return
+  is_same = io.is_same_file(read_from, write_to) catch e { fail Failure.bad_input("{e}") }
+  if is_same { fail Failure.bad_input("--out would overwrite the wiring") }
+}
+
 fn run(options: Options) {
-  cluster = read_wiring(options.wiring?.path())
+  source = options.wiring?.path()
+  out = options.out?.path()
+  cluster = read_wiring(source)
+  refuse_to_overwrite(source, out)
+  fabric = cluster.fabric
   io.print_error(report.describe_wiring(cluster))
+
+  routes = routing.balance(fabric)
+  io.print_error(report.describe_load(routes.load))
+
+  io.save_or_print(out, add => tables.write(fabric, routes.columns, add)) catch e {
+    fail Failure.write_failed("couldn't write the tables: {e}")
+  }
 }
 
 fn report_error(exit_code: u8, message: Str) -> u8 {
@@ -45,6 +65,7 @@ fn main() -> u8 {
   run(options) catch failure {
     return match failure {
       :bad_input(message) => report_error(2, message)
+      :write_failed(message) => report_error(3, message)
     }
   }
 

@@ -1,5 +1,5 @@
 // These tests run the real main on a simulated machine.
-import server/scenarios { CommandResult, run_command }
+import server/scenarios { CommandResult, check_all_or_nothing, read_file, run_command }
 
 const split = """
   switch a
@@ -13,8 +13,20 @@ const split = """
   cable b:3 c:3 failed
   """
 
+const split_tables = """
+  switch a
+    ann port 1
+    bob port 3
+  switch b
+    ann port 4
+    bob port 1
+  switch c
+    cy port 1
+
+  """
+
 fn with_tool(scene: fn()) {
-  scenarios.run(main, autostart: false, files: [("split", split)], scene)
+  scenarios.run(main, autostart: false, files: [("split", split), ("old", "old tables")], scene)
 }
 
 test "hosts that the damage has cut off are named" with scenarios {
@@ -29,6 +41,19 @@ test "hosts that the damage has cut off are named" with scenarios {
   })
 }
 
+test "the tables are printed, or saved" with scenarios {
+  with_tool(() => {
+    expect run_command("", input: split).stdout == split_tables
+    expect run_command("split --out old").stdout == ""
+    expect read_file("old") == split_tables
+    expect run_command("split --out missing/tables").exit_code == 3
+  })
+}
+
+test "whatever fails, the saved tables are the old ones or the new ones" with scenarios {
+  with_tool(() => check_all_or_nothing("split --out old"))
+}
+
 fn refusal(message: Str) -> CommandResult {
   CommandResult { exit_code: 2, stderr: "cluster-routes: {message}\n" }
 }
@@ -36,6 +61,7 @@ fn refusal(message: Str) -> CommandResult {
 test "bad input exits with 2" with scenarios {
   with_tool(() => {
     expect run_command("x") == refusal("\"x\": no such file or folder")
+    expect run_command("split -o split") == refusal("--out would overwrite the wiring")
     expect run_command("", input: "") == refusal("the wiring has no hosts")
     expect run_command("", input: "switch a\nhost h b:1")
       == refusal("line 2: no earlier line declares that switch")

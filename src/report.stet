@@ -23,3 +23,9 @@ pub fn describe_wiring(wiring: Wiring) -> Text {
 
   text
 }
+
+pub fn describe_load(load: [Int]) -> Text {
+  most = load.max() else return "routes: no working cable joins two switches"
+  mean = (F64(load.sum()) / F64(load.size)).to_fixed(1)
+  "routes: the busiest channel carries {most.with_commas()}, and the average is {mean}"
+}

@@ -1,0 +1,49 @@
+import ./samples
+
+// Returns the fewest hops from each switch to `home`, by relaxing every channel again and again.
+fn plain_distances(fabric: Fabric, home: Int) -> List<Int?> {
+  var distance = List<Int?>.filled(fabric.switches.size, none)
+  distance[home] = 0
+  for _ in fabric.switches {
+    for channel in fabric.channels {
+      beyond = distance[channel.to] else continue
+      distance[channel.from] = min(distance[channel.from] else beyond + 1, beyond + 1)
+    }
+  }
+
+  distance
+}
+
+test "every switch that can reach a host has a shortest route to it" (seed: Int) {
+  fabric = samples.damaged(seed)
+  columns = balance(fabric).columns
+  for id, host in fabric.hosts {
+    for switch, distance in plain_distances(fabric, host.switch) {
+      route = samples.follow(fabric, columns[id], switch)
+      expect route.size == (distance else 0)
+      if route.last() is some(last) { expect fabric.channels[last].to == host.switch }
+    }
+  }
+}
+
+test "a channel's load is the number of routes that cross it" (seed: Int) {
+  fabric = samples.damaged(seed)
+  routes = balance(fabric)
+  var load = List.filled(fabric.channels.size, 0)
+  for column in routes.columns {
+    for sender in fabric.hosts {
+      for channel in samples.follow(fabric, column, sender.switch) { load[channel] += 1 }
+    }
+  }
+
+  expect routes.load == load
+}
+
+test "parallel cables share the routes equally" {
+  fabric = samples.build(2, [0, 0, 0, 1, 1, 1], [(0, 1), (0, 1), (0, 1)])
+  expect balance(fabric).load == List.filled(6, 3)
+}
+
+test "a whole fat tree is balanced perfectly" {
+  expect balance(samples.fat_tree(6, 4)).load == List.filled(48, 20)
+}

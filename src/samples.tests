@@ -1,0 +1,55 @@
+// Clusters for the tests, and a plain way to follow a route.
+import random
+import ./fabric { Cable, End, Fabric, Host, Port, SwitchId }
+import ./tables { Column, no_channel }
+
+// Builds a fabric from the switch of each host and the switches at the ends of each cable.
+pub fn build(switch_count: Size, homes: [Int], pairs: [(Int, Int)]) -> Fabric {
+  hosts = List.filled_by(homes.size, id => Host {
+    name: "h{id}",
+    switch: SwitchId(homes[id]),
+    port: Port(id),
+  })
+
+  cables = List.filled_by(pairs.size, i => Cable {
+    a: End { switch: SwitchId(pairs[i].0), port: Port(homes.size + 2 * i) },
+    b: End { switch: SwitchId(pairs[i].1), port: Port(homes.size + 2 * i + 1) },
+  })
+
+  Fabric(List.filled_by(switch_count, id => "s{id}"), hosts, cables)
+}
+
+pub fn ring(size: Size) -> Fabric {
+  build(size, List.filled_by(size, i => i), List.filled_by(size, i => (i, (i + 1) % size)))
+}
+
+// Every leaf has a cable to every spine, and as many hosts as there are spines.
+pub fn fat_tree(leaves: Size, spines: Size) -> Fabric {
+  pairs = List.filled_by(leaves * spines, i => (i / spines, leaves + i % spines))
+  build(leaves + spines, List.filled_by(leaves * spines, i => i / spines), pairs)
+}
+
+// A ring with gaps and a few extra cables. It may have islands, parallel cables, a cable from a
+// switch to itself, and switches with several hosts or none.
+pub fn damaged(seed: Int) -> Fabric {
+  var rng = random.new(seed), pairs = List<(Int, Int)>()
+  size = 1 + rng.below(16)
+  for i in 0..size {
+    if rng.chance(0.9) { pairs.push((i, (i + 1) % size)) }
+  }
+
+  for _ in 0..rng.below(size) { pairs.push((rng.below(size), rng.below(size))) }
+  build(size, List.filled_by(size + rng.below(size), _ => rng.below(size)), pairs)
+}
+
+// Returns the channels that a packet takes from a switch.
+pub fn follow(fabric: Fabric, column: Column, start: Int) -> List<Int> {
+  var route = List<Int>(), at = start
+  while column.next[at] != no_channel {
+    expect fabric.channels[column.next[at]].from == at and route.size < fabric.switches.size
+    route.push(column.next[at])
+    at = fabric.channels[column.next[at]].to
+  }
+
+  route
+}
