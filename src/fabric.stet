@@ -39,6 +39,13 @@ pub fn Fabric.new(take switches: List<Text>, take hosts: List<Host>, cables: [Ca
   Fabric { switches, hosts, channels, first_channel }
 }
 
+// Returns the switches where routes begin, which are those that have a host, in order.
+pub fn Fabric.sources(self) -> List<SwitchId> {
+  var sources = @hosts.map(host => host.switch).sorted()
+  sources.dedup()
+  sources
+}
+
 // Groups the switches into islands, which are joined within by working cables and cut off from each
 // other. Returns a number for each switch, which is the first switch of its island.
 pub fn Fabric.islands(self) -> List<SwitchId> {

@@ -2,6 +2,7 @@
 import cli
 import io
 import system
+import ./lanes { LaneCount }
 import ./report
 import ./routing
 import ./tables
@@ -11,14 +12,15 @@ const program = "cluster-routes"
 
 // Builds deadlock-free forwarding tables for a cluster's interconnect.
 data Options {
-  wiring: cli.File?,  // the switches, hosts and cables (standard input if it's left out)
-  out: cli.File?,     // where to write the tables, in place of standard output
+  wiring: cli.File?,     // the switches, hosts and cables (standard input if it's left out)
+  out: cli.File?,        // where to write the tables, in place of standard output
+  lanes: LaneCount = 8,  // how many virtual lanes each cable has
 }
 
 Options is cli.Cli { wiring as "WIRING", out as "-o --out FILE" }
 
 // The ways that a run can fail. Each one holds the message for the user.
-type Failure = bad_input(Text) | write_failed(Text)
+type Failure = bad_input(Text) | too_few_lanes(Text) | write_failed(Text)
 
 fn read_wiring(path: Path?) -> Wiring {
   input = io.reader_or_stdin(path).read_all() catch e { fail Failure.bad_input("{e}") }
@@ -48,8 +50,14 @@ fn run(options: Options) {
   fabric = cluster.fabric
   io.print_error(report.describe_wiring(cluster))
 
-  routes = routing.balance(fabric)
+  var routes = routing.balance(fabric)
   io.print_error(report.describe_load(routes.load))
+
+  used = lanes.assign(fabric, edit routes.columns, options.lanes) catch _ {
+    fail Failure.too_few_lanes("these routes don't fit in {options.lanes.with_noun("lane")}")
+  }
+
+  io.print_error("lanes: {used} of {options.lanes} used")
 
   io.save_or_print(out, add => tables.write(fabric, routes.columns, add)) catch e {
     fail Failure.write_failed("couldn't write the tables: {e}")
@@ -64,6 +72,7 @@ fn main() -> u8 {
   options = cli.read<Options>(program) catch e { return cli.report(e) }
   run(options) catch failure {
     return match failure {
+      :too_few_lanes(message) => report_error(1, message)
       :bad_input(message) => report_error(2, message)
       :write_failed(message) => report_error(3, message)
     }

@@ -15,13 +15,13 @@ const split = """
 
 const split_tables = """
   switch a
-    ann port 1
-    bob port 3
+    ann port 1 lane 0
+    bob port 3 lane 0
   switch b
-    ann port 4
-    bob port 1
+    ann port 4 lane 0
+    bob port 1 lane 0
   switch c
-    cy port 1
+    cy port 1 lane 0
 
   """
 

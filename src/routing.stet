@@ -1,7 +1,7 @@
 // Chooses the routes. Every route is a shortest one, and among those, each destination takes the
 // ones that carry the fewest routes so far.
 import ./fabric { ChannelId, Fabric, SwitchId }
-import ./tables { Column, no_channel }
+import ./tables { Column, Lane, no_channel }
 
 // `load` counts, for each channel, the ordered pairs of hosts whose route crosses it.
 pub data Routes { columns: List<Column>, load: List<Int> }
@@ -70,12 +70,13 @@ fn Descent.add_load(self, fabric: Fabric, next: [ChannelId], senders: [Int], edi
   }
 }
 
+// Every route starts out in lane 0.
 pub fn balance(fabric: Fabric) -> Routes {
   var residents = List.filled(fabric.switches.size, List<Int>())
   for id, host in fabric.hosts { residents[host.switch].push(id) }
   senders: List<Int> = residents.map(hosts => hosts.size)
 
-  var columns = List.filled(fabric.hosts.size, Column { next: [] })
+  var columns = List.filled(fabric.hosts.size, Column { next: [], lane: [] })
   var load = List.filled(fabric.channels.size, 0)
   for home, hosts in residents {
     if hosts.is_empty() { continue }
@@ -83,7 +84,7 @@ pub fn balance(fabric: Fabric) -> Routes {
     for id in hosts {
       next = descent.lightest_paths(fabric.switches.size, load)
       descent.add_load(fabric, next, senders, edit load)
-      columns[id] = Column { next }
+      columns[id] = Column { next, lane: List.filled(fabric.switches.size, Lane(0)) }
     }
   }
 

@@ -23,6 +23,16 @@ pub fn ring(size: Size) -> Fabric {
   build(size, List.filled_by(size, i => i), List.filled_by(size, i => (i, (i + 1) % size)))
 }
 
+pub fn torus(side: Size) -> Fabric {
+  var pairs = List<(Int, Int)>()
+  for i in 0..side * side {
+    pairs.push((i, i - i % side + (i + 1) % side))
+    pairs.push((i, (i + side) % (side * side)))
+  }
+
+  build(side * side, List.filled_by(side * side, i => i), pairs)
+}
+
 // Every leaf has a cable to every spine, and as many hosts as there are spines.
 pub fn fat_tree(leaves: Size, spines: Size) -> Fabric {
   pairs = List.filled_by(leaves * spines, i => (i / spines, leaves + i % spines))

@@ -1,0 +1,79 @@
+import ./routing
+import ./samples
+
+type Turns = List<(Int, Int)>
+
+fn turns_of(fabric: Fabric, column: Column, source: Int) -> Turns {
+  route = samples.follow(fabric, column, source)
+  List.filled_by(max(route.size - 1, 0), i => (route[i], route[i + 1]))
+}
+
+// Drops the turns that nothing leads to, until none is left or only cycles keep the rest.
+fn has_cycle(take turns: Turns) -> Bool {
+  loop {
+    wanted = Set.of(turns.map(turn => turn.1))
+    size = turns.size
+    turns.retain(turn => wanted.has(turn.0))
+    if turns.size == size { return size > 0 }
+  }
+}
+
+// The plain version tries each route in each lane, and looks for a cycle from scratch.
+data Plain { columns: List<Column>, lanes: List<Turns>, refused: Route? = none }
+
+fn plain_assign(fabric: Fabric, available: Size) -> Plain {
+  var plain = Plain { columns: routing.balance(fabric).columns, lanes: List.filled(available, []) }
+  for destination in 0..fabric.hosts.size {
+    for source in 0..fabric.switches.size {
+      if not fabric.hosts.any(host => host.switch == source) { continue }
+      turns = turns_of(fabric, plain.columns[destination], source)
+      lane = plain.lanes.find_where(others => not has_cycle(others + turns)) else {
+        plain.refused = Route { source: SwitchId(source), destination }
+        return plain
+      }
+
+      for turn in turns { plain.lanes[lane].push_unique(turn) }
+      plain.columns[destination].lane[source] = Lane(lane)
+    }
+  }
+
+  plain
+}
+
+fn compare_with_plain(fabric: Fabric, available: LaneCount) {
+  plain = plain_assign(fabric, available)
+  var columns = routing.balance(fabric).columns
+  used = assign(fabric, edit columns, available) catch shortage {
+    expect plain.refused == shortage.route and columns == plain.columns
+    expect shortage.cycles.size == available
+    own = turns_of(fabric, columns[shortage.route.destination], shortage.route.source)
+    for lane, cycle in shortage.cycles {
+      expect cycle.size > 0
+      for i, held in cycle {
+        expect (plain.lanes[lane] + own).has((held, cycle[(i + 1) % cycle.size]))
+      }
+    }
+
+    return
+  }
+
+  expect plain.refused is none and columns == plain.columns
+  expect used == max(1, plain.lanes.count(turns => not turns.is_empty()))
+}
+
+test "the lanes are the plain version's, and a shortage shows real cycles" (seed: Int) {
+  compare_with_plain(samples.damaged(seed), each(1, 3))
+}
+
+test "a torus, which takes several lanes, agrees with the plain version" {
+  compare_with_plain(samples.torus(6), each(1, 2, 3, 8))
+}
+
+fn lanes_for(fabric: Fabric, available: LaneCount) -> Size {
+  var columns = routing.balance(fabric).columns
+  assign(fabric, edit columns, available)
+}
+
+expect lanes_for(samples.fat_tree(6, 4), 8) == 1
+expect lanes_for(samples.ring(5), 8) == 2
+expect lanes_for(samples.ring(5), 1) fails Shortage { .. }
