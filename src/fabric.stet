@@ -39,6 +39,12 @@ pub fn Fabric.new(take switches: List<Text>, take hosts: List<Host>, cables: [Ca
   Fabric { switches, hosts, channels, first_channel }
 }
 
+// Names a channel by the port that it leaves from and the switch that it leads to, as in a:2->b.
+pub fn Fabric.channel_name(self, id: ChannelId) -> Text {
+  channel = @channels[id]
+  "{@switches[channel.from]}:{channel.port}->{@switches[channel.to]}"
+}
+
 // Returns the switches where routes begin, which are those that have a host, in order.
 pub fn Fabric.sources(self) -> List<SwitchId> {
   var sources = @hosts.map(host => host.switch).sorted()

@@ -5,6 +5,7 @@ import system
 import ./lanes { LaneCount }
 import ./report
 import ./routing
+import ./shortage
 import ./tables
 import ./wiring { Wiring }
 
@@ -53,7 +54,8 @@ fn run(options: Options) {
   var routes = routing.balance(fabric)
   io.print_error(report.describe_load(routes.load))
 
-  used = lanes.assign(fabric, edit routes.columns, options.lanes) catch _ {
+  used = lanes.assign(fabric, edit routes.columns, options.lanes) catch e {
+    io.print_error(shortage.explain(fabric, routes.columns, e))
     fail Failure.too_few_lanes("these routes don't fit in {options.lanes.with_noun("lane")}")
   }
 

@@ -1,6 +1,8 @@
 // These tests run the real main on a simulated machine.
 import server/scenarios { CommandResult, check_all_or_nothing, read_file, run_command }
 
+const ring: Str = embed "../examples/ring.txt"
+
 const split = """
   switch a
   switch b
@@ -26,7 +28,12 @@ const split_tables = """
   """
 
 fn with_tool(scene: fn()) {
-  scenarios.run(main, autostart: false, files: [("split", split), ("old", "old tables")], scene)
+  scenarios.run(
+    main,
+    autostart: false,
+    files: [("ring", ring), ("split", split), ("old", "old tables")],
+    scene,
+  )
 }
 
 test "hosts that the damage has cut off are named" with scenarios {
@@ -54,6 +61,29 @@ test "whatever fails, the saved tables are the old ones or the new ones" with sc
   with_tool(() => check_all_or_nothing("split --out old"))
 }
 
+test "too few lanes exit with 1, show a cycle, and leave the old tables" with scenarios {
+  with_tool(() => {
+    stderr = """
+      wiring: 5 switches, 5 hosts, 11 cables (1 failed)
+      routes: the busiest channel carries 3, and the average is 3.0
+      not enough lanes: the route from b to ed closes a cycle in every lane
+      in lane 0:
+        a:3->e waits for e:3->d on the route from a to di
+        e:3->d waits for d:3->c on the route from e to cy
+        d:3->c waits for c:3->b on the route from d to bob
+        c:3->b waits for b:3->a on the route from c to ann
+        b:3->a waits for a:3->e on the route from b to ed
+      cluster-routes: these routes don't fit in 1 lane
+
+      """
+
+    expect run_command("ring --lanes 1") == CommandResult { exit_code: 1, stderr }
+    expect run_command("ring --lanes 1 --out old").exit_code == 1
+    expect read_file("old") == "old tables"
+    expect run_command("ring --lanes 2").exit_code == 0
+  })
+}
+
 fn refusal(message: Str) -> CommandResult {
   CommandResult { exit_code: 2, stderr: "cluster-routes: {message}\n" }
 }
@@ -61,6 +91,7 @@ fn refusal(message: Str) -> CommandResult {
 test "bad input exits with 2" with scenarios {
   with_tool(() => {
     expect run_command("x") == refusal("\"x\": no such file or folder")
+    expect run_command("split --lanes 0").exit_code == 2
     expect run_command("split -o split") == refusal("--out would overwrite the wiring")
     expect run_command("", input: "") == refusal("the wiring has no hosts")
     expect run_command("", input: "switch a\nhost h b:1")

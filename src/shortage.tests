@@ -1,0 +1,49 @@
+import ./routing
+import ./samples
+
+// Reads the explanation as an operator would, and follows each route that it names.
+fn confirm(fabric: Fabric, columns: [Column], shortage: Shortage) {
+  sections = explain(fabric, columns, shortage).split_text("\nin lane ").list()
+  expect sections.size == 1 + shortage.cycles.size
+  for lane, section in sections[1..] {
+    var helds = List<Text>(), wanteds = List<Text>(), names_refused = false
+    for line in section.lines()[1..] {
+      [held, "waits", "for", wanted, "on", "the", "route", "from", from, "to", to] =
+        line.words().list() else panic("unexpected line: {line}")
+
+      source = from[1..].to_int() else panic("a switch is called s and its number")
+      destination = to[1..].to_int() else panic("a host is called h and its number")
+      if (Route { source: SwitchId(source), destination }) == shortage.route {
+        names_refused = true
+      } else {
+        expect (destination, source) < (Int(shortage.route.destination), Int(shortage.route.source))
+        expect columns[destination].lane[source] == lane
+      }
+
+      route = samples.follow(fabric, columns[destination], source)
+      names = route.map(channel => fabric.channel_name(ChannelId(channel)))
+      expect " {names.join(" ")} ".contains(" {held} {wanted} ")
+      helds.push(held)
+      wanteds.push(wanted)
+    }
+
+    expect names_refused and wanteds == helds[1..] + helds[..1]
+  }
+}
+
+// Returns false if the lanes suffice.
+fn is_explained(fabric: Fabric, available: lanes.LaneCount) -> Bool {
+  var columns = routing.balance(fabric).columns
+  _ = lanes.assign(fabric, edit columns, available) catch shortage {
+    confirm(fabric, columns, shortage)
+    return true
+  }
+
+  false
+}
+
+test "each wait is on a route in that lane, and the waits form a circle" (seed: Int) {
+  _ = is_explained(samples.damaged(seed), 1)
+}
+
+test "there's a cycle for every lane" { expect is_explained(samples.torus(8), each(1, 2, 3)) }
