@@ -55,6 +55,8 @@ pub fn Graph.add(edit self, tail: Node, head: Node) -> List<Node>? {
   none
 }
 
+pub fn Graph.ranks(self) -> List<Int> { @marks.map(mark => mark.rank) }
+
 // Takes back the newest edge that's still in the graph. The ranks suit the edges that are left.
 pub fn Graph.undo(edit self, tail: Node, head: Node) {
   require @forward.edges[tail].last() == head and @backward.edges[head].last() == tail

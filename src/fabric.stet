@@ -47,6 +47,8 @@ pub fn Fabric.channel_name(self, id: ChannelId) -> Text {
 
 // Returns the switches where routes begin, which are those that have a host, in order.
 pub fn Fabric.sources(self) -> List<SwitchId> {
+  claim every host in @hosts { result.has(host.switch) }
+
   var sources = @hosts.map(host => host.switch).sorted()
   sources.dedup()
   sources

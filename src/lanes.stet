@@ -117,9 +117,12 @@ fn Layer.cycle(edit self, layout: Layout, next: [ChannelId], source: SwitchId) -
   panic("a route that was refused closes a cycle")
 }
 
-// Fills in each column's lanes, and returns the number of lanes that it took. If it fails, the
-// routes before the one that it names have theirs, in order of destination and then of source.
-pub fn assign(fabric: Fabric, edit columns: [Column], available: LaneCount) -> Size fails Shortage {
+// Fills in each column's lanes. For each lane that it took, it returns ranks for the channels,
+// which every route in that lane climbs. If it fails, the routes before the one that it names have
+// their lanes, in order of destination and then of source.
+pub fn assign(fabric: Fabric, edit columns: [Column], available: LaneCount) -> List<List<Int>> {
+  claim if succeeds { result.size <= available }
+
   layout = Layout(fabric)
   sources = fabric.sources()
   var layers: List<Layer> = [Layer(fabric, layout)]
@@ -142,5 +145,5 @@ pub fn assign(fabric: Fabric, edit columns: [Column], available: LaneCount) -> S
     }
   }
 
-  layers.size
+  layers.map(layer => layer.graph.ranks())
 }

@@ -43,7 +43,7 @@ fn plain_assign(fabric: Fabric, available: Size) -> Plain {
 fn compare_with_plain(fabric: Fabric, available: LaneCount) {
   plain = plain_assign(fabric, available)
   var columns = routing.balance(fabric).columns
-  used = assign(fabric, edit columns, available) catch shortage {
+  ranks = assign(fabric, edit columns, available) catch shortage {
     expect plain.refused == shortage.route and columns == plain.columns
     expect shortage.cycles.size == available
     own = turns_of(fabric, columns[shortage.route.destination], shortage.route.source)
@@ -58,7 +58,7 @@ fn compare_with_plain(fabric: Fabric, available: LaneCount) {
   }
 
   expect plain.refused is none and columns == plain.columns
-  expect used == max(1, plain.lanes.count(turns => not turns.is_empty()))
+  expect ranks.size == max(1, plain.lanes.count(turns => not turns.is_empty()))
 }
 
 test "the lanes are the plain version's, and a shortage shows real cycles" (seed: Int) {
@@ -71,7 +71,7 @@ test "a torus, which takes several lanes, agrees with the plain version" {
 
 fn lanes_for(fabric: Fabric, available: LaneCount) -> Size {
   var columns = routing.balance(fabric).columns
-  assign(fabric, edit columns, available)
+  assign(fabric, edit columns, available).size
 }
 
 expect lanes_for(samples.fat_tree(6, 4), 8) == 1

@@ -2,6 +2,8 @@
 import cli
 import io
 import system
+import ./acceptance { Accepted }
+import ./fabric { Fabric }
 import ./lanes { LaneCount }
 import ./report
 import ./routing
@@ -43,27 +45,39 @@ fn refuse_to_overwrite(source: Path?, out: Path?) {
   if is_same { fail Failure.bad_input("--out would overwrite the wiring") }
 }
 
+fn build_tables(fabric: Fabric, available: LaneCount) -> Accepted {
+  claim if succeeds { result.fabric == fabric and result.lane_count <= available }
+
+  var routes = routing.balance(fabric)
+  io.print_error(report.describe_load(routes.load))
+
+  ranks = lanes.assign(fabric, edit routes.columns, available) catch e {
+    io.print_error(shortage.explain(fabric, routes.columns, e))
+    fail Failure.too_few_lanes("these routes don't fit in {available.with_noun("lane")}")
+  }
+
+  accepted = acceptance.accept(fabric, take routes.columns, ranks)
+    else panic("the tables failed their final check")
+
+  io.print_error("lanes: {accepted.lane_count} of {available} used, with no cycle in any")
+  accepted
+}
+
+fn write_tables(accepted: Accepted, out: Path?) {
+  io.save_or_print(out, add => tables.write(accepted.fabric, accepted.columns, add)) catch e {
+    fail Failure.write_failed("couldn't write the tables: {e}")
+  }
+}
+
 fn run(options: Options) {
   source = options.wiring?.path()
   out = options.out?.path()
   cluster = read_wiring(source)
   refuse_to_overwrite(source, out)
-  fabric = cluster.fabric
   io.print_error(report.describe_wiring(cluster))
 
-  var routes = routing.balance(fabric)
-  io.print_error(report.describe_load(routes.load))
-
-  used = lanes.assign(fabric, edit routes.columns, options.lanes) catch e {
-    io.print_error(shortage.explain(fabric, routes.columns, e))
-    fail Failure.too_few_lanes("these routes don't fit in {options.lanes.with_noun("lane")}")
-  }
-
-  io.print_error("lanes: {used} of {options.lanes} used")
-
-  io.save_or_print(out, add => tables.write(fabric, routes.columns, add)) catch e {
-    fail Failure.write_failed("couldn't write the tables: {e}")
-  }
+  accepted = build_tables(cluster.fabric, options.lanes)
+  write_tables(accepted, out)
 }
 
 fn report_error(exit_code: u8, message: Str) -> u8 {

@@ -1,0 +1,118 @@
+// Decides whether to accept tables, trusting nothing about the code that made them.
+//
+// That code supplies the evidence: a rank for each buffer, and an island for each switch. If every
+// route climbs the ranks, no cycle can exist. If no channel leaves an island, only hosts on the
+// same island can reach each other. So the check needs no search.
+part proofs/acceptance
+
+import parallel
+import ./fabric { Channel, ChannelId, Fabric, SwitchId }
+import ./promises {
+  arrives, connects_reachable_pairs, forwards, has_no_cycle, is_cycle, is_path, stays_within,
+  switch_after, turns, waits_for,
+}
+import ./tables { Column, Lane, no_channel }
+
+pub type Accepted {
+  pub readonly fabric: Fabric,
+  pub readonly columns: List<Column>,
+  pub readonly lane_count: Size,
+}
+  // The tables connect every pair of hosts that working cables join.
+  claim connects_reachable_pairs(@fabric, @columns)
+  // No buffers can wait on each other in a circle.
+  claim has_no_cycle(@fabric, @columns)
+  // Every route is in a lane that exists.
+  claim stays_within(@fabric, @columns, @lane_count)
+
+// `ranks` has a list for each lane, with a rank for each channel.
+pub fn accept(take fabric: Fabric, take columns: List<Column>, ranks: [List<Int>]) -> Accepted? {
+  claim if result is some(accepted) {
+    accepted.fabric == old fabric
+      and accepted.columns == old columns
+      and accepted.lane_count == ranks.size
+  }
+
+  island = fabric.islands()
+  sources = fabric.sources()
+  if columns.size != fabric.hosts.size { return none }
+  if not fabric.channels.all(channel => island[channel.from] == island[channel.to]) { return none }
+
+  is_sound = parallel.filled_by(columns.size, id => {
+    check_column(fabric.channels, columns[id], fabric.hosts[id].switch, sources, island, ranks)
+  })
+
+  if is_sound.has(false) { return none }
+
+  prove every id, receiver in fabric.hosts {
+    every sender in fabric.hosts {
+      is_sound_route(fabric.channels, columns[id], sender.switch, receiver.switch, island, ranks)
+    }
+  }
+
+  proof sound_routes_connect(fabric, columns, island, ranks)
+  proof sound_routes_have_no_cycle(fabric, columns, island, ranks)
+  Accepted { fabric, columns, lane_count: ranks.size }
+}
+
+fn check_column(
+  channels: [Channel],
+  column: Column,
+  home: SwitchId,
+  sources: [SwitchId],
+  island: [SwitchId],
+  ranks: [List<Int>],
+) -> Bool {
+  claim if result {
+    every source in sources {
+      is_sound_route(channels, column, source, home, island, ranks)
+    }
+  }
+
+  for done, source in sources {
+    invariant every earlier in sources[..done] {
+      is_sound_route(channels, column, earlier, home, island, ranks)
+    }
+
+    rank = ranks.get(column.lane[source]) else return false
+    end = climb(channels, column.next, source, rank) else return false
+    if end != home and island[source] == island[home] { return false }
+  }
+
+  true
+}
+
+// Follows a route, and returns the switch where it ends. Returns none if it goes astray, or takes
+// a channel that doesn't rank above the one before.
+fn climb(channels: [Channel], next: [ChannelId], start: SwitchId, rank: [Int]) -> SwitchId? {
+  claim if result is some(end) {
+    arrives(channels, next, start, end) and climbs(channels, next, start, rank)
+  }
+
+  var switch = start, height = Int.min_value()
+  for hops in 0..next.size {
+    invariant switch == switch_after(channels, next, start, hops)
+    invariant every earlier in 0..hops - 1 { climbs_at(channels, next, start, rank, earlier) }
+    invariant if hops > 0 {
+      before = switch_after(channels, next, start, hops - 1)
+      forwards(channels, next, before) and rank.get(next[before]) == height
+    }
+
+    id = next[switch]
+    if id == no_channel {
+      prove every later: Int {
+        if later >= 0 { climbs_at(channels, next, start, rank, later) }
+      } by {
+        if later >= hops { stays_put(channels, next, start, hops, later) }
+      }
+
+      return switch
+    }
+
+    channel = try channels.get(id)
+    if channel.from != switch or rank[id] <= height { return none }
+    (switch, height) = (channel.to, rank[id])
+  }
+
+  none
+}

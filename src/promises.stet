@@ -1,0 +1,105 @@
+// What accepted tables promise, in words that only proofs use. Nothing here knows how the tables
+// were made or checked.
+import ./fabric { Channel, ChannelId, Fabric, SwitchId }
+import ./tables { Column, Lane, no_channel }
+
+// The switch sends the packet along a working channel that really starts there.
+pub spec fn forwards(channels: [Channel], next: [ChannelId], switch: Int) -> Bool {
+  0 <= switch < next.size
+    and next[switch] != no_channel
+    and next[switch] < channels.size
+    and channels[next[switch]].from == switch
+}
+
+// Where a packet is after some hops. It stays at a switch that doesn't forward it.
+pub spec fn switch_after(channels: [Channel], next: [ChannelId], start: Int, hops: Int) -> Int {
+  if hops <= 0 { return start }
+  switch = switch_after(channels, next, start, hops - 1)
+  if forwards(channels, next, switch) { Int(channels[next[switch]].to) } else { switch }
+}
+
+// The packet gets to its destination's switch, which doesn't send it on to another.
+pub spec fn arrives(channels: [Channel], next: [ChannelId], start: Int, home: Int) -> Bool {
+  0 <= home < next.size
+    and next[home] == no_channel
+    and any hops in 0..=next.size { switch_after(channels, next, start, hops) == home }
+}
+
+// A working channel leads from each of these switches to the one after it.
+pub spec fn is_path(channels: [Channel], path: [SwitchId]) -> Bool {
+  path.size > 0 and every i in 1..path.size {
+    any channel in channels { channel.from == path[i - 1] and channel.to == path[i] }
+  }
+}
+
+// Wherever there's a path from one host to another, the tables deliver.
+pub spec fn connects_reachable_pairs(fabric: Fabric, columns: [Column]) -> Bool {
+  columns.size == fabric.hosts.size and every destination, receiver in fabric.hosts {
+    every sender in fabric.hosts {
+      every path: List<SwitchId> {
+        if is_path(fabric.channels, path)
+            and path[0] == sender.switch
+            and path[path.size - 1] == receiver.switch {
+          arrives(fabric.channels, columns[destination].next, sender.switch, receiver.switch)
+        }
+      }
+    }
+  }
+}
+
+// After this many hops, the packet takes the channel `held`, and straight after it `wanted`.
+pub spec fn turns(
+  channels: [Channel],
+  next: [ChannelId],
+  start: Int,
+  hops: Int,
+  held: ChannelId,
+  wanted: ChannelId,
+) -> Bool {
+  here = switch_after(channels, next, start, hops)
+  there = switch_after(channels, next, start, hops + 1)
+  hops >= 0
+    and forwards(channels, next, here)
+    and forwards(channels, next, there)
+    and next[here] == held
+    and next[there] == wanted
+}
+
+// Some host's packet may hold this lane's buffer on one channel while it waits for the other's.
+pub spec fn waits_for(
+  fabric: Fabric,
+  columns: [Column],
+  lane: Lane,
+  held: ChannelId,
+  wanted: ChannelId,
+) -> Bool {
+  any column in columns {
+    any sender in fabric.hosts {
+      column.lane.get(sender.switch) == lane and any hops: Int {
+        turns(fabric.channels, column.next, sender.switch, hops, held, wanted)
+      }
+    }
+  }
+}
+
+// Each channel's buffer waits for the next one's, and the last channel is the first again. A packet
+// never changes lanes, so a cycle can't either.
+pub spec fn is_cycle(fabric: Fabric, columns: [Column], lane: Lane, chain: [ChannelId]) -> Bool {
+  chain.size > 1
+    and chain[0] == chain[chain.size - 1]
+    and every i in 1..chain.size { waits_for(fabric, columns, lane, chain[i - 1], chain[i]) }
+}
+
+pub spec fn has_no_cycle(fabric: Fabric, columns: [Column]) -> Bool {
+  every lane: Lane {
+    every chain: List<ChannelId> { not is_cycle(fabric, columns, lane, chain) }
+  }
+}
+
+pub spec fn stays_within(fabric: Fabric, columns: [Column], lane_count: Int) -> Bool {
+  every column in columns {
+    every sender in fabric.hosts {
+      column.lane.get(sender.switch) is some(lane) and lane < lane_count
+    }
+  }
+}
