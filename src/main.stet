@@ -8,7 +8,9 @@ import ./lanes { LaneCount }
 import ./report
 import ./routing
 import ./shortage
+import ./simulation { Positive, Settings }
 import ./tables
+import ./traffic
 import ./wiring { Wiring }
 
 const program = "cluster-routes"
@@ -18,6 +20,11 @@ data Options {
   wiring: cli.File?,     // the switches, hosts and cables (standard input if it's left out)
   out: cli.File?,        // where to write the tables, in place of standard output
   lanes: LaneCount = 8,  // how many virtual lanes each cable has
+  packets: u32 = 32,     // how many packets each host sends in the simulation
+  flits: Positive = 16,  // how many pieces each packet has
+  buffer: Positive = 2,  // how many pieces each lane's buffer holds
+  seed: Int = 1,         // chooses where the packets go
+  compare: Bool,         // also simulate the same routes in a single lane, to see if they freeze
 }
 
 Options is cli.Cli { wiring as "WIRING", out as "-o --out FILE" }
@@ -63,6 +70,26 @@ fn build_tables(fabric: Fabric, available: LaneCount) -> Accepted {
   accepted
 }
 
+fn simulate_traffic(accepted: Accepted, options: Options) {
+  fabric = accepted.fabric
+  packets = traffic.uniform(fabric, options.packets, options.seed)
+  settings = Settings {
+    flits: options.flits,
+    depth: options.buffer,
+    lane_count: accepted.lane_count,
+  }
+
+  outcome = simulation.run(fabric, accepted.columns, packets, settings)
+  io.print_error("simulation: {report.describe_outcome(fabric, packets.size, outcome)}")
+  if outcome.delivered != packets.size { panic("accepted tables can't freeze") }
+
+  if options.compare {
+    unsafe =
+      simulation.run(fabric, accepted.columns, packets, Settings { ..settings, lane_count: none })
+    io.print_error("without lanes: {report.describe_outcome(fabric, packets.size, unsafe)}")
+  }
+}
+
 fn write_tables(accepted: Accepted, out: Path?) {
   io.save_or_print(out, add => tables.write(accepted.fabric, accepted.columns, add)) catch e {
     fail Failure.write_failed("couldn't write the tables: {e}")
@@ -77,6 +104,7 @@ fn run(options: Options) {
   io.print_error(report.describe_wiring(cluster))
 
   accepted = build_tables(cluster.fabric, options.lanes)
+  simulate_traffic(accepted, options)
   write_tables(accepted, out)
 }
 

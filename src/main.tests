@@ -84,6 +84,31 @@ test "too few lanes exit with 1, show a cycle, and leave the old tables" with sc
   })
 }
 
+test "the ring's packets all arrive, where without lanes they'd freeze" with scenarios {
+  with_tool(() => {
+    result = run_command("ring --compare")
+    expect result.exit_code == 0
+    expect result.stderr.lines()[2..] == [
+      "lanes: 2 of 8 used, with no cycle in any",
+      "simulation: 160 of 160 packets arrived in 1,067 ticks, taking 30.4 on average",
+      "without lanes: FROZE after 39 ticks, when 4 of 160 packets arrived",
+      "  waiting in a circle: a:3->e, e:3->d, d:3->c, c:3->b, b:3->a",
+    ]
+  })
+}
+
+test "a cluster may have nothing to send" with scenarios {
+  with_tool(() => {
+    for result in [
+      run_command("ring --packets 0"),
+      run_command("", input: "switch a\nhost ann a:1"),
+      run_command("", input: "switch a\nhost ann a:1 failed"),
+    ] {
+      expect result.exit_code == 0 and result.stderr.ends_with("simulation: no packets to send\n")
+    }
+  })
+}
+
 fn refusal(message: Str) -> CommandResult {
   CommandResult { exit_code: 2, stderr: "cluster-routes: {message}\n" }
 }
@@ -91,7 +116,7 @@ fn refusal(message: Str) -> CommandResult {
 test "bad input exits with 2" with scenarios {
   with_tool(() => {
     expect run_command("x") == refusal("\"x\": no such file or folder")
-    expect run_command("split --lanes 0").exit_code == 2
+    expect run_command("split {each("--lanes", "--flits", "--buffer")} 0").exit_code == 2
     expect run_command("split -o split") == refusal("--out would overwrite the wiring")
     expect run_command("", input: "") == refusal("the wiring has no hosts")
     expect run_command("", input: "switch a\nhost h b:1")

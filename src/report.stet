@@ -1,4 +1,6 @@
 // Puts the results into words for the operator.
+import ./fabric { Fabric }
+import ./simulation { Outcome }
 import ./wiring { Wiring }
 
 pub fn describe_wiring(wiring: Wiring) -> Text {
@@ -28,4 +30,17 @@ pub fn describe_load(load: [Int]) -> Text {
   most = load.max() else return "routes: no working cable joins two switches"
   mean = (F64(load.sum()) / F64(load.size)).to_fixed(1)
   "routes: the busiest channel carries {most.with_commas()}, and the average is {mean}"
+}
+
+pub fn describe_outcome(fabric: Fabric, sent: Size, outcome: Outcome) -> Text {
+  if sent == 0 { return "no packets to send" }
+  delivered = "{outcome.delivered.with_commas()} of {sent.with_noun("packet")} arrived"
+  ticks = outcome.ticks.with_noun("tick")
+  if outcome.frozen_on.is_empty() {
+    latency = (F64(outcome.total_latency) / F64(sent)).to_fixed(1)
+    return "{delivered} in {ticks}, taking {latency} on average"
+  }
+
+  circle = outcome.frozen_on.map(channel => fabric.channel_name(channel))
+  "FROZE after {ticks}, when {delivered}\n  waiting in a circle: {circle.join(", ")}"
 }
