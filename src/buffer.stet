@@ -15,14 +15,14 @@ spec fn may_follow(earlier: Flit, later: Flit) -> Bool {
 
 pub type Buffer {
   pub readonly depth: Size,
-  flits: Deque<Flit> = Deque(),
+  flits: List<Flit> = [],  // Buffers are tiny, so shifting these is cheap.
   newest: Flit? = none,
   entered: ProofOnly<List<Flit>> = proof_only([]),
 }
   // Packets pass through one after another, each with its pieces in order.
   claim every i in 1..@entered.size { may_follow(@entered[i - 1], @entered[i]) }
   // What it holds is the latest of what has entered, so pieces leave in that order too.
-  claim @flits.size <= @entered.size and @flits.items() == @entered[@entered.size - @flits.size..]
+  claim @flits.size <= @entered.size and @flits == @entered[@entered.size - @flits.size..]
   claim @newest == @entered.last()
   // It never holds pieces of two packets at once, or more than it has room for.
   claim every flit in @flits { @newest is some(newest) and flit.packet == newest.packet }
@@ -52,7 +52,7 @@ pub fn Buffer.offer(edit self, flit: Flit) -> Bool {
   claim @flits.size == old @flits.size + Int(result)
 
   if not @accepts(flit) { return false }
-  @flits.push_back(flit)
+  @flits.push(flit)
   @newest = flit
   @entered = proof_only(@entered + [flit])
   true
@@ -60,7 +60,9 @@ pub fn Buffer.offer(edit self, flit: Flit) -> Bool {
 
 pub fn Buffer.pop(edit self) -> Flit {
   require @size() > 0
-  claim old @flits.items() == [result] + @flits.items() and @entered == old @entered
+  claim old @flits == [result] + @flits and @entered == old @entered
 
-  @flits.pop_front() else panic("the buffer isn't empty")
+  @flits.remove(0)
 }
+
+pub fn Buffer.prefetch(self) { @flits.prefetch(0) }

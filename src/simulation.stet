@@ -151,8 +151,29 @@ fn Network.tick(edit self) {
   swap(edit @ready, edit @trying)
   @ready.clear()
   @moved.clear()
-  for i in 0..@trying.size { @try_to_send(@trying[i]) }
-  for i in 0..@moved.size { @depart(@moved[i]) }
+  for i in 0..@trying.size {
+    @prefetch(@trying, i)
+    @prefetch_targets(@trying, i)
+    @try_to_send(@trying[i])
+  }
+
+  for i in 0..@moved.size {
+    @prefetch(@moved, i)
+    @depart(@moved[i])
+  }
+}
+
+// A large network doesn't fit in the cache, so each tick fetches the stages that it's coming to.
+// Each fetch reads what an earlier one brought in: a stage, then its target, then the target's
+// flits.
+inline fn Network.prefetch(self, ids: [StageId], at: Size) {
+  if ids.get(at + 16) is some(id) { @stages.prefetch(id) }
+  if ids.get(at + 8) is some(id) { @stages[id].buffer.prefetch() }
+}
+
+inline fn Network.prefetch_targets(self, ids: [StageId], at: Size) {
+  if ids.get(at + 8) is some(id) { @stages.prefetch(@stages[id].target) }
+  if ids.get(at + 4) is some(id) { @stages[@stages[id].target].buffer.prefetch() }
 }
 
 fn Network.try_to_send(edit self, id: StageId) {
