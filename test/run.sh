@@ -22,6 +22,17 @@ printf 'switch a\nhost ann a:1\nhost bob a:2\n' > pair
 expect_exit 0 "$PROGRAM" pair
 expect_text err '1 switch, 2 hosts'
 
+ring="$(dirname "$0")/../examples/ring.txt"
+expect_exit 1 "$PROGRAM" "$ring" --lanes 1 --out tables
+expect_text err 'closes a cycle in every lane'
+[ ! -e tables ]
+
+expect_exit 0 "$PROGRAM" "$ring" --lanes 2 --out tables
+expect_text tables 'ed port 3 lane 1'
+
+expect_exit 2 "$PROGRAM" pair --out ./pair
+expect_text pair 'host ann a:1'
+
 expect_exit 2 "$PROGRAM" missing
 expect_text err 'no such file or folder'
 
