@@ -5,6 +5,7 @@ import system
 import ./acceptance { Accepted }
 import ./fabric { Fabric }
 import ./lanes { LaneCount }
+import ./promises
 import ./report
 import ./routing
 import ./shortage
@@ -12,6 +13,11 @@ import ./simulation { Positive, Settings }
 import ./tables
 import ./traffic
 import ./wiring { Wiring }
+
+// No tables are ever written that leave a reachable pair unconnected, or that have a cycle.
+claim before tables.write(fabric, columns, _) {
+  promises.connects_reachable_pairs(fabric, columns) and promises.has_no_cycle(fabric, columns)
+}
 
 const program = "cluster-routes"
 
