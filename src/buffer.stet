@@ -15,31 +15,33 @@ spec fn may_follow(earlier: Flit, later: Flit) -> Bool {
 
 pub type Buffer {
   pub readonly depth: Size,
-  flits: List<Flit> = [],  // Buffers are tiny, so shifting these is cheap.
+  // The first `gone` of these have left. Unlike a Deque, a List can be prefetched.
+  flits: List<Flit> = [],
+  gone: Size = 0,
   newest: Flit? = none,
   entered: ProofOnly<List<Flit>> = proof_only([]),
-}
+} where gone <= flits.size
   // Packets pass through one after another, each with its pieces in order.
   claim every i in 1..@entered.size { may_follow(@entered[i - 1], @entered[i]) }
   // What it holds is the latest of what has entered, so pieces leave in that order too.
   claim @flits.size <= @entered.size and @flits == @entered[@entered.size - @flits.size..]
   claim @newest == @entered.last()
   // It never holds pieces of two packets at once, or more than it has room for.
-  claim every flit in @flits { @newest is some(newest) and flit.packet == newest.packet }
-  claim @flits.size <= @depth
+  claim every flit in @flits[@gone..] { @newest is some(newest) and flit.packet == newest.packet }
+  claim @flits.size - @gone <= @depth
 
 pub fn Buffer.new(depth: Size) -> Buffer { Buffer { depth } }
 
-pub fn Buffer.size(self) -> Size { @flits.size }
+pub fn Buffer.size(self) -> Size { @flits.size - @gone }
 
-pub fn Buffer.front(self) -> Flit? { try @flits.first() }
+pub fn Buffer.front(self) -> Flit? { try @flits.get(@gone) }
 
 // A packet keeps the buffer from when its first piece enters until its last has left, even at times
 // when none of its pieces is here.
-pub fn Buffer.is_free(self) -> Bool { @flits.is_empty() and (@newest?.is_last else true) }
+pub fn Buffer.is_free(self) -> Bool { @size() == 0 and (@newest?.is_last else true) }
 
 pub fn Buffer.accepts(self, flit: Flit) -> Bool {
-  if @flits.size == @depth { return false }
+  if @size() == @depth { return false }
   if flit.index == 0 { return @is_free() }
   newest = @newest else return false
   not newest.is_last and flit.packet == newest.packet and flit.index - 1 == newest.index
@@ -49,7 +51,7 @@ pub fn Buffer.accepts(self, flit: Flit) -> Bool {
 pub fn Buffer.offer(edit self, flit: Flit) -> Bool {
   claim result == (old self).accepts(flit)
   claim @entered == if result { old @entered + [flit] } else { old @entered }
-  claim @flits.size == old @flits.size + Int(result)
+  claim @size() == (old self).size() + Int(result)
 
   if not @accepts(flit) { return false }
   @flits.push(flit)
@@ -60,9 +62,16 @@ pub fn Buffer.offer(edit self, flit: Flit) -> Bool {
 
 pub fn Buffer.pop(edit self) -> Flit {
   require @size() > 0
-  claim old @flits == [result] + @flits and @entered == old @entered
+  claim (old @flits)[old @gone..] == [result] + @flits[@gone..] and @entered == old @entered
 
-  @flits.remove(0)
+  flit = @flits[@gone]
+  @gone += 1
+  if @gone >= @size() {
+    count = replace(edit @gone, 0)
+    @flits.remove_range(0, count)
+  }
+
+  flit
 }
 
-pub fn Buffer.prefetch(self) { @flits.prefetch(0) }
+pub fn Buffer.prefetch(self) { @flits.prefetch(@gone) }

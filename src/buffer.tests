@@ -33,3 +33,11 @@ test "competing senders' packets come out whole" (steps: List<Step>) {
 
   for i, flit in out { expect flit == piece(out[i - i % 3].packet, u32(i % 3), 3) }
 }
+
+test "a deep buffer fills and drains in order" {
+  size: u32 = 100_000
+  var buffer = Buffer(size)
+  for index in 0..size { expect buffer.offer(piece(7, u32(index), size)) }
+  for index in 0..size { expect buffer.pop() == piece(7, u32(index), size) }
+  expect buffer.is_free()
+}
