@@ -53,7 +53,7 @@ Each switch has a line for each host that it can reach, with the port to forward
       bob port 1 lane 0
 
 ## How sure it is
-**Checked on every run, by a check that's proved right.** Tables are only written if they pass it. src/promises.stet has the exact words.
+**Checked on every run, by a check that's proved never to pass bad tables.** They're only written if they pass it. src/promises.stet has the exact words.
 - They connect every pair of hosts that working cables join, by working cables alone.
 - They have no cycle of buffer dependencies, and use no more lanes than you have.
 
