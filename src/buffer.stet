@@ -1,77 +1,52 @@
-// The buffer of one lane at the end of a cable. Every piece of a simulated packet enters a lane by
-// `offer`, which is what keeps packets apart.
+// Who may use each lane's buffer. A packet takes a buffer before its first flit enters, and gives
+// it back when its last has left, which is what keeps packets apart.
 
-// A flit is the piece of a packet that a cable carries in one tick. `index` counts from 0.
-pub data Flit { packet: Size, index: u32, is_last: Bool, payload: u64 }
+pub type BufferId = Int
 
-// A packet is followed by its own next piece until it ends, and then by the start of another.
-spec fn may_follow(earlier: Flit, later: Flit) -> Bool {
-  if earlier.is_last {
-    later.index == 0
+// Names a packet that waits for a buffer. It's never 0.
+pub type StageId = u32
+
+// The low bit of a buffer's state is set while it's held. The rest is the last of the rivals that
+// wait for it, or 0. They're linked in a ring, so the last one leads to the first.
+pub type Buffers { states: List<u32>, next_rival: List<StageId> = [] }
+
+pub fn Buffers.new(size: Size) -> Buffers { Buffers { states: List.filled(size, u32(0)) } }
+
+pub fn Buffers.size(self) -> Size { @states.size }
+
+// Takes the buffer if it's free. Otherwise it returns false, and the stage joins the rivals.
+pub inline fn Buffers.take_or_wait(edit self, id: BufferId, stage: StageId) -> Bool {
+  state = @states[id]
+  if state & 1 == 0 {
+    @states[id] = state | 1
+    return true
+  }
+
+  if stage >= @next_rival.size { @next_rival.grow_to(stage + 1, 0) }
+  last = state >> 1
+  if last == 0 {
+    @next_rival[stage] = stage
   } else {
-    later.packet == earlier.packet and later.index == earlier.index + 1
-  }
-}
-
-pub type Buffer {
-  pub readonly depth: Size,
-  // The first `gone` of these have left. Unlike a Deque, a List can be prefetched.
-  flits: List<Flit> = [],
-  gone: Size = 0,
-  newest: Flit? = none,
-  entered: ProofOnly<List<Flit>> = proof_only([]),
-} where gone <= flits.size
-  // Packets pass through one after another, each with its pieces in order.
-  claim every i in 1..@entered.size { may_follow(@entered[i - 1], @entered[i]) }
-  // What it holds is the latest of what has entered, so pieces leave in that order too.
-  claim @flits.size <= @entered.size and @flits == @entered[@entered.size - @flits.size..]
-  claim @newest == @entered.last()
-  // It never holds pieces of two packets at once, or more than it has room for.
-  claim every flit in @flits[@gone..] { @newest is some(newest) and flit.packet == newest.packet }
-  claim @flits.size - @gone <= @depth
-
-pub fn Buffer.new(depth: Size) -> Buffer { Buffer { depth } }
-
-pub fn Buffer.size(self) -> Size { @flits.size - @gone }
-
-pub fn Buffer.front(self) -> Flit? { try @flits.get(@gone) }
-
-// A packet keeps the buffer from when its first piece enters until its last has left, even at times
-// when none of its pieces is here.
-pub fn Buffer.is_free(self) -> Bool { @size() == 0 and (@newest?.is_last else true) }
-
-pub fn Buffer.accepts(self, flit: Flit) -> Bool {
-  if @size() == @depth { return false }
-  if flit.index == 0 { return @is_free() }
-  newest = @newest else return false
-  not newest.is_last and flit.packet == newest.packet and flit.index - 1 == newest.index
-}
-
-// Takes the flit if it may enter now. Otherwise it returns false, and the sender has to wait.
-pub fn Buffer.offer(edit self, flit: Flit) -> Bool {
-  claim result == (old self).accepts(flit)
-  claim @entered == if result { old @entered + [flit] } else { old @entered }
-  claim @size() == (old self).size() + Int(result)
-
-  if not @accepts(flit) { return false }
-  @flits.push(flit)
-  @newest = flit
-  @entered = proof_only(@entered + [flit])
-  true
-}
-
-pub fn Buffer.pop(edit self) -> Flit {
-  require @size() > 0
-  claim (old @flits)[old @gone..] == [result] + @flits[@gone..] and @entered == old @entered
-
-  flit = @flits[@gone]
-  @gone += 1
-  if @gone >= @size() {
-    count = replace(edit @gone, 0)
-    @flits.remove_range(0, count)
+    @next_rival[stage] = @next_rival[last]
+    @next_rival[last] = stage
   }
 
-  flit
+  @states[id] = (stage << 1) | 1
+  false
 }
 
-pub fn Buffer.prefetch(self) { @flits.prefetch(@gone) }
+// Frees the buffer, and returns the rival that has waited longest, which is to try again.
+pub inline fn Buffers.release(edit self, id: BufferId) -> StageId? {
+  require @states[id] & 1 == 1
+
+  last = @states[id] >> 1
+  if last == 0 {
+    @states[id] = 0
+    return none
+  }
+
+  first = @next_rival[last]
+  @next_rival[last] = @next_rival[first]
+  @states[id] = if first == last { 0 } else { last << 1 }
+  first
+}

@@ -1,43 +1,16 @@
-fn piece(packet: Size, index: u32, of: u32) -> Flit {
-  Flit { packet, index, is_last: index == of - 1, payload: 0 }
-}
+type Step = take_a | take_b | release_a | release_b
 
-test "a packet keeps the lane until its last piece has left" {
-  var buffer = Buffer(2)
-  expect not buffer.offer(piece(1, 1, 4))
-  expect buffer.offer(piece(1, 0, 4)) and buffer.pop() == piece(1, 0, 4)
-
-  // It's empty, but packet 1 is still passing through.
-  expect not buffer.offer(piece(2, 0, 4)) and not buffer.offer(piece(2, 1, 4))
-  expect not buffer.offer(piece(1, 2, 4))
-  expect buffer.offer(piece(1, 1, 4)) and buffer.offer(piece(1, 2, 4))
-  expect not buffer.offer(piece(1, 3, 4))
-  expect buffer.pop() == piece(1, 1, 4) and buffer.offer(piece(1, 3, 4))
-  expect buffer.pop() == piece(1, 2, 4) and not buffer.offer(piece(2, 0, 4))
-  expect buffer.pop() == piece(1, 3, 4) and buffer.offer(piece(2, 0, 4))
-}
-
-type Step = send_a | send_b | send_c | pop
-
-test "competing senders' packets come out whole" (steps: List<Step>) {
-  var buffer = Buffer(2), sent = [0, 0, 0], out = List<Flit>()
-  for step in steps {
-    if step is :pop {
-      if buffer.size() > 0 { out.push(buffer.pop()) }
-    } else {
-      sender = Int(step)
-      flit = piece(sender + sent[sender] / 3 * 3, u32(sent[sender] % 3), 3)
-      if buffer.offer(flit) { sent[sender] += 1 }
+test "a buffer has one holder at a time, and its rivals are woken in order" (steps: List<Step>) {
+  var buffers = Buffers(2), is_held = [false, false], rivals = List.filled(2, Deque<StageId>())
+  for i, step in steps {
+    (id, stage) = (Int(step) % 2, StageId(i + 1))
+    if step is :take_a | :take_b {
+      expect buffers.take_or_wait(id, stage) == not is_held[id]
+      if is_held[id] { rivals[id].push_back(stage) }
+      is_held[id] = true
+    } else if is_held[id] {
+      expect buffers.release(id) == rivals[id].pop_front()
+      is_held[id] = false
     }
   }
-
-  for i, flit in out { expect flit == piece(out[i - i % 3].packet, u32(i % 3), 3) }
-}
-
-test "a deep buffer fills and drains in order" {
-  size: u32 = 100_000
-  var buffer = Buffer(size)
-  for index in 0..size { expect buffer.offer(piece(7, u32(index), size)) }
-  for index in 0..size { expect buffer.pop() == piece(7, u32(index), size) }
-  expect buffer.is_free()
 }

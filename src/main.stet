@@ -79,6 +79,7 @@ fn build_tables(fabric: Fabric, available: LaneCount) -> Accepted {
 fn simulate_traffic(accepted: Accepted, options: Options) {
   fabric = accepted.fabric
   packets = traffic.uniform(fabric, options.packets, options.seed)
+  sent = packets.sum(receivers => receivers.size)
   settings = Settings {
     flits: options.flits,
     depth: options.buffer,
@@ -86,13 +87,13 @@ fn simulate_traffic(accepted: Accepted, options: Options) {
   }
 
   outcome = simulation.run(fabric, accepted.columns, packets, settings)
-  io.print_error("simulation: {report.describe_outcome(fabric, packets.size, outcome)}")
-  if outcome.delivered != packets.size { panic("accepted tables can't freeze") }
+  io.print_error("simulation: {report.describe_outcome(fabric, sent, outcome)}")
+  if outcome.delivered != sent { panic("accepted tables can't freeze") }
 
   if options.compare {
     unsafe =
       simulation.run(fabric, accepted.columns, packets, Settings { ..settings, lane_count: none })
-    io.print_error("without lanes: {report.describe_outcome(fabric, packets.size, unsafe)}")
+    io.print_error("without lanes: {report.describe_outcome(fabric, sent, unsafe)}")
   }
 }
 

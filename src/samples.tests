@@ -1,6 +1,8 @@
 // Clusters for the tests, and a plain way to follow a route.
 import random
 import ./fabric { Cable, End, Fabric, Host, Port, SwitchId }
+import ./lanes
+import ./routing
 import ./tables { Column, no_channel }
 
 // Builds a fabric from the switch of each host and the switches at the ends of each cable.
@@ -62,4 +64,13 @@ pub fn follow(fabric: Fabric, column: Column, start: Int) -> List<Int> {
   }
 
   route
+}
+
+// A fabric with its finished tables.
+pub data Plan { fabric: Fabric, columns: List<Column>, lane_count: Size }
+
+pub fn plan_for(fabric: Fabric) -> Plan {
+  var columns = routing.balance(fabric).columns
+  lane_count = lanes.assign(fabric, edit columns, 256).size
+  Plan { fabric, columns, lane_count }
 }

@@ -1,35 +1,35 @@
-import ./lanes
-import ./routing
-import ./samples
+import ./plain/simulation as plain { Packet }
+import ./samples { Plan, plan_for }
+import ./traffic
 
-data Plan { fabric: Fabric, columns: List<Column>, lane_count: Size }
-
-fn plan_for(fabric: Fabric) -> Plan {
-  var columns = routing.balance(fabric).columns
-  lane_count = lanes.assign(fabric, edit columns, 256).size
-  Plan { fabric, columns, lane_count }
+// Each pair is a packet's sender and its receiver.
+fn receivers_of(plan: Plan, packets: [(Int, Int)]) -> List<List<u32>> {
+  var receivers = List.filled(plan.fabric.hosts.size, List<u32>())
+  for (sender, receiver) in packets { receivers[sender].push(u32(receiver)) }
+  receivers
 }
 
-fn Plan.send(self, packets: [Packet], flits: Positive, depth: Positive) -> Outcome {
-  run(@fabric, @columns, packets, Settings { flits, depth, lane_count: @lane_count })
+fn send(plan: Plan, packets: [(Int, Int)], flits: Positive, depth: Positive) -> Outcome {
+  settings = Settings { flits, depth, lane_count: plan.lane_count }
+  run(plan.fabric, plan.columns, receivers_of(plan, packets), settings)
 }
 
 // The first flit crosses 4 cables, and the other 9 follow one a tick. A buffer that has room for
 // only one flit halves that rate.
 test "a lone packet takes a tick for each cable and each further flit" {
   plan = plan_for(samples.ring(5))
-  expect plan.send([Packet { sender: 0, receiver: 2 }], 10, 2)
+  expect send(plan, [(0, 2)], 10, 2)
     == Outcome { delivered: 1, ticks: 14, total_latency: 13, frozen_on: [] }
 
-  expect plan.send([Packet { sender: 0, receiver: 2 }], 10, 1).total_latency == 4 + 2 * 9
-  expect plan.send([Packet { sender: 0, receiver: 2 }], 1, 1).total_latency == 4
+  expect send(plan, [(0, 2)], 10, 1).total_latency == 4 + 2 * 9
+  expect send(plan, [(0, 2)], 1, 1).total_latency == 4
 }
 
 test "two lanes share one cable's time" {
   var plan = plan_for(samples.build(2, [0, 0, 1, 1], [(0, 1)]))
   plan.columns[3].lane[0] = 1
   plan.lane_count = 2
-  outcome = plan.send([Packet { sender: 0, receiver: 2 }, Packet { sender: 1, receiver: 3 }], 50, 2)
+  outcome = send(plan, [(0, 2), (1, 3)], 50, 2)
 
   // The 100 flits take turns, so the packets end a tick apart.
   expect outcome.ticks == 103 and outcome.total_latency == 101 + 102
@@ -37,52 +37,39 @@ test "two lanes share one cable's time" {
 
 test "a ring freezes in one lane, and not in the tables' lanes" {
   plan = plan_for(samples.ring(5))
-  packets = List.filled_by(5, i => Packet { sender: u32(i), receiver: u32((i + 2) % 5) })
-  expect plan.send(packets, 8, 2).delivered == 5
+  packets = List.filled_by(5, i => (i, (i + 2) % 5))
+  expect send(plan, packets, 8, 2).delivered == 5
 
-  frozen =
-    run(plan.fabric, plan.columns, packets, Settings { flits: 8, depth: 2, lane_count: none })
+  settings = Settings { flits: 8, depth: 2, lane_count: none }
+  frozen = run(plan.fabric, plan.columns, receivers_of(plan, packets), settings)
   expect frozen.delivered == 0
   expect frozen.frozen_on.map(id => plan.fabric.channels[id].to) == [1, 2, 3, 4, 0]
 }
 
-// The plain way to run a tick is to ask every buffer. Any that could move has to be awake.
-fn Network.expect_none_oversleeps(self) {
-  expect Set.of(@ready).size == @ready.size
-  for id, stage in @stages {
-    flit = stage.buffer.front() else continue
-    if @ready.has(StageId(id)) { continue }
-    expect stage.place is not :inbox(_)
-    if @stages[stage.target].buffer.accepts(flit) {
-      expect flit.index == 0 and @ready.any(rival => @stages[rival].target == stage.target)
-    }
+// Tries the tables' lanes, and then a single lane, which may freeze.
+fn compare_with_plain(plan: Plan, count: u32, seed: Int, flits: Positive, depth: Positive) {
+  receivers = traffic.uniform(plan.fabric, count, seed)
+  var packets = List<Packet>()
+  for sender, list in receivers {
+    for receiver in list { packets.push(Packet { sender: u32(sender), receiver }) }
+  }
+
+  lane_counts: List<Size?> = [plan.lane_count, none]
+  for lane_count in lane_counts {
+    settings = Settings { flits, depth, lane_count }
+    outcome = run(plan.fabric, plan.columns, receivers, settings)
+    expect outcome == plain.run(plan.fabric, plan.columns, packets, settings)
+    expect lane_count is none or outcome.delivered == packets.size
   }
 }
 
-type Small = u32 where 1 <= it <= 4
+type Small = u32 where 1 <= it <= 6
 
-test "when every host sends to every other at once, all packets arrive" (
-  seed: Int,
-  flits: Small,
-  depth: Small,
-) {
-  plan = plan_for(samples.damaged(seed))
-  var packets = List<Packet>()
-  for group in plan.fabric.host_groups() {
-    for sender in group {
-      for receiver in group {
-        packets.push(Packet { sender: u32(sender), receiver: u32(receiver) })
-      }
-    }
-  }
+test "the outcome is the plain simulation's" (seed: Int, flits: Small, depth: Small) {
+  compare_with_plain(plan_for(samples.damaged(seed)), 8, seed, flits, depth)
+}
 
-  settings = Settings { flits, depth, lane_count: plan.lane_count }
-  var network = Network(plan.fabric, plan.columns, packets, settings)
-  while not network.ready.is_empty() {
-    network.tick()
-    network.expect_none_oversleeps()
-  }
-
-  expect network.progress.all(progress => progress.received == flits)
-  expect network.stages.all(stage => stage.buffer.is_free())
+test "so it is in a torus and a fat tree, with buffers of any depth" {
+  plan = plan_for(if each(true, false) { samples.torus(6) } else { samples.fat_tree(6, 4) })
+  compare_with_plain(plan, 6, 1, 16, each(1, 2, Positive(u32.max_value())))
 }
