@@ -39,7 +39,7 @@ pub fn accept(take fabric: Fabric, take columns: List<Column>, ranks: [List<Int>
   if not fabric.channels.all(channel => island[channel.from] == island[channel.to]) { return none }
 
   is_sound = parallel.filled_by(columns.size, id => {
-    check_column(fabric.channels, columns[id], fabric.hosts[id].switch, sources, island, ranks)
+    check_column(fabric, columns[id], fabric.hosts[id].switch, sources, island, ranks)
   })
 
   if is_sound.has(false) { return none }
@@ -50,7 +50,7 @@ pub fn accept(take fabric: Fabric, take columns: List<Column>, ranks: [List<Int>
 }
 
 fn check_column(
-  channels: [Channel],
+  fabric: Fabric,
   column: Column,
   home: SwitchId,
   sources: [SwitchId],
@@ -58,14 +58,13 @@ fn check_column(
   ranks: [List<Int>],
 ) -> Bool {
   claim if result {
-    every source in sources {
-      is_sound_route(channels, column, source, home, island, ranks)
-    }
+    every source in sources { is_sound_route(fabric, column, source, home, island, ranks) }
   }
 
+  next = column.next(fabric)
   for source in sources {
-    rank = ranks.get(column.lane[source]) else return false
-    end = climb(channels, column.next, source, rank) else return false
+    rank = ranks.get(column.lane(source)) else return false
+    end = climb(fabric.channels, next, source, rank) else return false
     if end != home and island[source] == island[home] { return false }
   }
 

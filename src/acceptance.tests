@@ -32,18 +32,18 @@ type Flaw =
   | one_lane
   | lost_column
 
-// In the ring, channels 0 and 1 leave switch 0, and channel 2 leads from switch 1 back to it.
+// The ring has 10 channels, two from each switch. The first of switch 1 leads back to switch 0.
 test "tables with a flaw are refused" {
   var draft = draft_for(samples.ring(5))
   expect draft.is_accepted()
   match each(Flaw.all) {
-    :gap => draft.columns[2].next[1] = no_channel
-    :loop_back => draft.columns[2].next[1] = 2
-    :overshoot => draft.columns[1].next[1] = 3
-    :foreign_channel => draft.columns[1].next[3] = 0
-    :no_such_channel => draft.columns[1].next[0] = 10
-    :no_such_lane => draft.columns[1].lane[0] = 2
-    :one_lane => for edit column in draft.columns { column.lane.fill(0) }
+    :gap => draft.columns[2].set_exit(1, 0)
+    :loop_back => draft.columns[2].set_exit(1, 1)
+    :overshoot => draft.columns[1].set_exit(1, 2)
+    :foreign_channel => draft.columns[1].set_exit(3, 3)
+    :no_such_channel => draft.columns[1].set_exit(0, 11)
+    :no_such_lane => draft.columns[1].set_lane(0, 2)
+    :one_lane => for edit column in draft.columns { column.lanes.fill(0) }
     :lost_column => draft.columns.truncate(4)
   }
 

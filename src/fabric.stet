@@ -17,7 +17,7 @@ pub type Fabric {
   pub readonly hosts: List<Host>,
   // They're sorted by switch and port, and those that leave switch s begin at first_channel[s].
   pub readonly channels: List<Channel>,
-  pub readonly first_channel: List<Size>,
+  pub readonly first_channel: List<ChannelId>,
 }
 
 pub data End { switch: SwitchId, port: Port }
@@ -31,9 +31,9 @@ pub fn Fabric.new(take switches: List<Text>, take hosts: List<Host>, cables: [Ca
   }
 
   channels.sort_by(channel => (channel.from, channel.port))
-  first_channel: List<Size> = List.filled_by(
+  first_channel: List<ChannelId> = List.filled_by(
     switches.size + 1,
-    switch => channels.partition_point(channel => channel.from < switch),
+    switch => ChannelId(channels.partition_point(channel => channel.from < switch)),
   )
 
   Fabric { switches, hosts, channels, first_channel }

@@ -43,7 +43,7 @@ type Layer {
 fn Layout.new(fabric: Fabric) -> Layout {
   var hops = List<Hop>(), turn_count = 0
   for channel in fabric.channels {
-    first = fabric.first_channel[channel.to]
+    first: Int = fabric.first_channel[channel.to]
     hops.push(Hop { to: channel.to, turn_offset: turn_count - first })
     turn_count += fabric.first_channel[channel.to + 1] - first
   }
@@ -128,20 +128,21 @@ pub fn assign(fabric: Fabric, edit columns: [Column], available: LaneCount) -> L
   var layers: List<Layer> = [Layer(fabric, layout)]
   for destination, edit column in columns {
     for edit layer in layers { layer.fit.fill(:unknown) }
+    next = column.next(fabric)
     for source in sources {
       var lane = 0
-      while not layers[lane].admit(layout, column.next, source) {
+      while not layers[lane].admit(layout, next, source) {
         lane += 1
         if lane == available {
           var cycles = List<List<ChannelId>>()
-          for edit layer in layers { cycles.push(layer.cycle(layout, column.next, source)) }
+          for edit layer in layers { cycles.push(layer.cycle(layout, next, source)) }
           fail Shortage { route: Route { source, destination }, cycles }
         }
 
         if lane == layers.size { layers.push(Layer(fabric, layout)) }
       }
 
-      column.lane[source] = Lane(lane)
+      column.set_lane(source, Lane(lane))
     }
   }
 

@@ -33,7 +33,7 @@ fn plain_assign(fabric: Fabric, available: Size) -> Plain {
       }
 
       for turn in turns { plain.lanes[lane].push_unique(turn) }
-      plain.columns[destination].lane[source] = Lane(lane)
+      plain.columns[destination].set_lane(source, Lane(lane))
     }
   }
 

@@ -5,17 +5,17 @@ import system
 import ./acceptance { Accepted }
 import ./fabric { Fabric }
 import ./lanes { LaneCount }
+import ./printing
 import ./promises
 import ./report
 import ./routing
 import ./shortage
 import ./simulation { Positive, Settings }
-import ./tables
 import ./traffic
 import ./wiring { Wiring }
 
 // No tables are ever written that leave a reachable pair unconnected, or that have a cycle.
-claim before tables.write(fabric, columns, _) {
+claim before printing.write(fabric, columns, _) {
   promises.connects_reachable_pairs(fabric, columns) and promises.has_no_cycle(fabric, columns)
 }
 
@@ -98,7 +98,7 @@ fn simulate_traffic(accepted: Accepted, options: Options) {
 }
 
 fn write_tables(accepted: Accepted, out: Path?) {
-  io.save_or_print(out, add => tables.write(accepted.fabric, accepted.columns, add)) catch e {
+  io.save_or_print(out, add => printing.write(accepted.fabric, accepted.columns, add)) catch e {
     fail Failure.write_failed("couldn't write the tables: {e}")
   }
 }

@@ -40,7 +40,12 @@ pub spec fn connects_reachable_pairs(fabric: Fabric, columns: [Column]) -> Bool 
         if is_path(fabric.channels, path)
             and path[0] == sender.switch
             and path[path.size - 1] == receiver.switch {
-          arrives(fabric.channels, columns[destination].next, sender.switch, receiver.switch)
+          arrives(
+            fabric.channels,
+            columns[destination].next(fabric),
+            sender.switch,
+            receiver.switch,
+          )
         }
       }
     }
@@ -75,8 +80,8 @@ pub spec fn waits_for(
 ) -> Bool {
   any column in columns {
     any sender in fabric.hosts {
-      column.lane.get(sender.switch) == lane and any hops: Int {
-        turns(fabric.channels, column.next, sender.switch, hops, held, wanted)
+      column.lane(sender.switch) == lane and any hops: Int {
+        turns(fabric.channels, column.next(fabric), sender.switch, hops, held, wanted)
       }
     }
   }
@@ -98,8 +103,6 @@ pub spec fn has_no_cycle(fabric: Fabric, columns: [Column]) -> Bool {
 
 pub spec fn stays_within(fabric: Fabric, columns: [Column], lane_count: Int) -> Bool {
   every column in columns {
-    every sender in fabric.hosts {
-      column.lane.get(sender.switch) is some(lane) and lane < lane_count
-    }
+    every sender in fabric.hosts { column.lane(sender.switch) < lane_count }
   }
 }

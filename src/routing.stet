@@ -1,7 +1,7 @@
 // Chooses the routes. Every route is a shortest one, and among those, each destination takes the
 // ones that carry the fewest routes so far.
 import ./fabric { ChannelId, Fabric, SwitchId }
-import ./tables { Column, Lane, no_channel }
+import ./tables { Column, no_channel }
 
 // `load` counts, for each channel, the ordered pairs of hosts whose route crosses it.
 pub data Routes { columns: List<Column>, load: List<Int> }
@@ -76,7 +76,7 @@ pub fn balance(fabric: Fabric) -> Routes {
   for id, host in fabric.hosts { residents[host.switch].push(id) }
   senders: List<Int> = residents.map(hosts => hosts.size)
 
-  var columns = List.filled(fabric.hosts.size, Column { next: [], lane: [] })
+  var columns = List.filled(fabric.hosts.size, Column {})
   var load = List.filled(fabric.channels.size, 0)
   for home, hosts in residents {
     if hosts.is_empty() { continue }
@@ -84,7 +84,10 @@ pub fn balance(fabric: Fabric) -> Routes {
     for id in hosts {
       next = descent.lightest_paths(fabric.switches.size, load)
       descent.add_load(fabric, next, senders, edit load)
-      columns[id] = Column { next, lane: List.filled(fabric.switches.size, Lane(0)) }
+      columns[id] = Column(fabric)
+      for fork in descent.forks {
+        columns[id].set_exit(fork.switch, next[fork.switch] - fabric.first_channel[fork.switch] + 1)
+      }
     }
   }
 

@@ -41,6 +41,11 @@ pub fn fat_tree(leaves: Size, spines: Size) -> Fabric {
   build(leaves + spines, List.filled_by(leaves * spines, i => i / spines), pairs)
 }
 
+// Two switches with many parallel cables, and enough hosts to use them all.
+pub fn bundle(cables: Size) -> Fabric {
+  build(2, List.filled_by(cables + 1, i => Int(i > 0)), List.filled(cables, (0, 1)))
+}
+
 // A ring with gaps and a few extra cables. It may have islands, parallel cables, a cable from a
 // switch to itself, and switches with several hosts or none.
 pub fn damaged(seed: Int) -> Fabric {
@@ -56,11 +61,12 @@ pub fn damaged(seed: Int) -> Fabric {
 
 // Returns the channels that a packet takes from a switch.
 pub fn follow(fabric: Fabric, column: Column, start: Int) -> List<Int> {
+  next = column.next(fabric)
   var route = List<Int>(), at = start
-  while column.next[at] != no_channel {
-    expect fabric.channels[column.next[at]].from == at and route.size < fabric.switches.size
-    route.push(column.next[at])
-    at = fabric.channels[column.next[at]].to
+  while next[at] != no_channel {
+    expect fabric.channels[next[at]].from == at and route.size < fabric.switches.size
+    route.push(next[at])
+    at = fabric.channels[next[at]].to
   }
 
   route

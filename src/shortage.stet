@@ -28,17 +28,19 @@ fn cause(
   sources = fabric.sources()
   channel = fabric.channels[held]
   for destination, column in columns[..refused.destination + 1] {
-    if column.next[channel.from] != held or column.next[channel.to] != wanted { continue }
+    if column.channel(fabric, channel.from) != held { continue }
+    next = column.next(fabric)
+    if next[channel.to] != wanted { continue }
     for source in sources {
       route = Route { source, destination }
       if route == refused { break }
-      if column.lane[source] == lane and makes_turn(fabric, column.next, source, held, wanted) {
+      if column.lane(source) == lane and makes_turn(fabric, next, source, held, wanted) {
         return route
       }
     }
   }
 
-  if makes_turn(fabric, columns[refused.destination].next, refused.source, held, wanted) {
+  if makes_turn(fabric, columns[refused.destination].next(fabric), refused.source, held, wanted) {
     return refused
   }
 

@@ -17,7 +17,7 @@ fn confirm(fabric: Fabric, columns: [Column], shortage: Shortage) {
         names_refused = true
       } else {
         expect (destination, source) < (Int(shortage.route.destination), Int(shortage.route.source))
-        expect columns[destination].lane[source] == lane
+        expect columns[destination].lane(source) == lane
       }
 
       route = samples.follow(fabric, columns[destination], source)

@@ -105,11 +105,11 @@ fn Network.start_packet(edit self, host: u32) -> StageId {
   column = @columns[receiver]
   (channels, hosts) = (@fabric.channels.size, @fabric.hosts.size)
   var switch = @fabric.hosts[host].switch
-  lane: Lane = if @settings.lane_count is none { 0 } else { column.lane[switch] }
+  lane: Lane = if @settings.lane_count is none { 0 } else { column.lane(switch) }
 
   @route.clear()
   while switch != @fabric.hosts[receiver].switch {
-    channel = column.next[switch]
+    channel = column.channel(@fabric, switch)
     @route.push(channel)
     switch = @fabric.channels[channel].to
   }

@@ -27,7 +27,7 @@ test "a lone packet takes a tick for each cable and each further flit" {
 
 test "two lanes share one cable's time" {
   var plan = plan_for(samples.build(2, [0, 0, 1, 1], [(0, 1)]))
-  plan.columns[3].lane[0] = 1
+  plan.columns[3].set_lane(0, 1)
   plan.lane_count = 2
   outcome = send(plan, [(0, 2), (1, 3)], 50, 2)
 

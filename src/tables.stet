@@ -1,5 +1,4 @@
 // Forwarding tables, which are stored by destination since that's how they're built and checked.
-import io
 import ./fabric { ChannelId, Fabric, SwitchId }
 
 // Stands for no channel: at the destination's own switch, and at those that can't reach it.
@@ -8,28 +7,59 @@ pub const no_channel: ChannelId = ChannelId.max_value()
 pub type Lane = u8
 
 // What every switch does with the packets for one host. The tables have a Column for each host.
+//
+// A switch's *exit* is the channel that it sends them along, counting its own channels from 1, or 0
+// for none. The tables are most of the program's memory, so lists of zeros are left empty.
 pub data Column {
-  next: List<ChannelId>,  // the channel that each switch sends them along
-  lane: List<Lane>,       // the lane that those from each switch's own hosts keep to, all the way
+  exits: List<u8> = [],        // the low byte of each switch's exit
+  high_exits: List<u32> = [],  // the rest, which only a switch with over 255 channels needs
+  lanes: List<Lane> = [],      // the lane that those from each switch's own hosts keep to
 }
 
-// Writes each switch's table, a switch at a time.
-pub fn write(fabric: Fabric, columns: [Column], add: fn([u8]) fails io.Error) {
-  sources = Set.of(fabric.sources())
-  var text = ""
-  for switch, name in fabric.switches {
-    has_hosts = sources.has(SwitchId(switch))
-    text.clear()
-    text.add("switch {name}\n")
-    for id, host in fabric.hosts {
-      next = columns[id].next[switch]
-      if host.switch != switch and next == no_channel { continue }
-      port = if host.switch == switch { host.port } else { fabric.channels[next].port }
-      text.add("  {host.name} port {port}")
-      if has_hosts { text.add(" lane {columns[id].lane[switch]}") }
-      text.push('\n')
-    }
+// Returns a column in which no switch forwards anything.
+pub fn Column.new(fabric: Fabric) -> Column {
+  Column { exits: List.filled(fabric.switches.size, u8(0)) }
+}
 
-    add(text)
+pub inline fn Column.exit(self, switch: Int) -> Int {
+  if @high_exits.is_empty() {
+    @exits[switch]
+  } else {
+    @exits[switch] + 256 * Int(@high_exits[switch])
   }
+}
+
+pub inline fn Column.set_exit(edit self, switch: Int, exit: Size) {
+  @exits[switch] = u8(exit % 256)
+  if exit >= 256 or not @high_exits.is_empty() {
+    @high_exits.grow_to(@exits.size, 0)
+    @high_exits[switch] = u32(exit / 256)
+  }
+}
+
+pub inline fn Column.lane(self, switch: Int) -> Lane {
+  if @lanes.is_empty() { 0 } else { @lanes[switch] }
+}
+
+pub fn Column.set_lane(edit self, switch: Int, lane: Lane) {
+  if lane == @lane(switch) { return }
+  @lanes.grow_to(@exits.size, 0)
+  @lanes[switch] = lane
+}
+
+pub inline fn Column.channel(self, fabric: Fabric, switch: Int) -> ChannelId {
+  exit = @exit(switch)
+  if exit == 0 { no_channel } else { ChannelId(fabric.first_channel[switch] + exit - 1) }
+}
+
+// Returns the channel that each switch sends the packets along.
+pub simd fn Column.next(self, fabric: Fabric) -> List<ChannelId> {
+  if not @high_exits.is_empty() {
+    return List.filled_by(@exits.size, switch => @channel(fabric, switch))
+  }
+
+  first = fabric.first_channel[..@exits.size]
+  List.filled_by(@exits.size, switch => {
+    if @exits[switch] == 0 { no_channel } else { first[switch] + (ChannelId(@exits[switch]) - 1) }
+  })
 }

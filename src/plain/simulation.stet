@@ -116,13 +116,13 @@ fn Network.arrive(edit self, id: StageId, flit: Flit) {
   (link, lane) = match @stages[id].place {
     :inbox(_) => return
     :outbox(host) => {
-      chosen = column.lane[@fabric.hosts[host].switch]
+      chosen = column.lane(@fabric.hosts[host].switch)
       (channels + host, if @settings.lane_count is none { 0 } else { Int(chosen) })
     }
     :switch(switch) if switch == @fabric.hosts[packet.receiver].switch => {
       (channels + @fabric.hosts.size + packet.receiver, id % @lanes)
     }
-    :switch(switch) => (Int(column.next[switch]), id % @lanes)
+    :switch(switch) => (Int(column.channel(@fabric, switch)), id % @lanes)
   }
 
   @stages[id].link = u32(link)

@@ -28,17 +28,17 @@ spec fn climbs(channels: [Channel], next: [ChannelId], start: Int, rank: [Int]) 
 }
 
 spec fn is_sound_route(
-  channels: [Channel],
+  fabric: Fabric,
   column: Column,
   source: SwitchId,
   home: SwitchId,
   island: [SwitchId],
   ranks: [List<Int>],
 ) -> Bool {
-  source < column.lane.size
-    and column.lane[source] < ranks.size
-    and climbs(channels, column.next, source, ranks[column.lane[source]])
-    and (island.get(source) != island.get(home) or arrives(channels, column.next, source, home))
+  (channels, next) = (fabric.channels, column.next(fabric))
+  column.lane(source) < ranks.size
+    and climbs(channels, next, source, ranks[column.lane(source)])
+    and (island.get(source) != island.get(home) or arrives(channels, next, source, home))
 }
 
 spec fn has_sound_routes(
@@ -49,7 +49,7 @@ spec fn has_sound_routes(
 ) -> Bool {
   columns.size == fabric.hosts.size and every id, receiver in fabric.hosts {
     every sender in fabric.hosts {
-      is_sound_route(fabric.channels, columns[id], sender.switch, receiver.switch, island, ranks)
+      is_sound_route(fabric, columns[id], sender.switch, receiver.switch, island, ranks)
     }
   }
 }
