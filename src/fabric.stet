@@ -18,6 +18,7 @@ pub type Fabric {
   // They're sorted by switch and port, and those that leave switch s begin at first_channel[s].
   pub readonly channels: List<Channel>,
   pub readonly first_channel: List<ChannelId>,
+  pub readonly far_ends: List<SwitchId>,  // each channel's `to`, packed together for the hot loops
 }
 
 pub data End { switch: SwitchId, port: Port }
@@ -36,7 +37,8 @@ pub fn Fabric.new(take switches: List<Text>, take hosts: List<Host>, cables: [Ca
     switch => ChannelId(channels.partition_point(channel => channel.from < switch)),
   )
 
-  Fabric { switches, hosts, channels, first_channel }
+  far_ends = channels.map(channel => channel.to)
+  Fabric { switches, hosts, channels, first_channel, far_ends }
 }
 
 // Names a channel by the port that it leaves from and the switch that it leads to, as in a:2->b.
@@ -52,6 +54,13 @@ pub fn Fabric.sources(self) -> List<SwitchId> {
   var sources = @hosts.map(host => host.switch).sorted()
   sources.dedup()
   sources
+}
+
+// Returns the positions of each switch's hosts.
+pub fn Fabric.residents(self) -> List<List<Int>> {
+  var residents = List.filled(@switches.size, List<Int>())
+  for id, host in @hosts { residents[host.switch].push(id) }
+  residents
 }
 
 // Groups the switches into islands, which are joined within by working cables and cut off from each

@@ -1,95 +1,211 @@
 // Chooses the routes. Every route is a shortest one, and among those, each destination takes the
 // ones that carry the fewest routes so far.
-import ./fabric { ChannelId, Fabric, SwitchId }
-import ./tables { Column, no_channel }
+//
+// A channel's *key* has its load in the high bits and its exit in the low ones. So the least sum of
+// a key and the load that lies beyond gives both the lightest path and the exit that starts it, and
+// a tie goes to the lowest port.
+import hint
+import ./descent { Descent, Place, Tiling, tile_width }
+import ./fabric { Fabric, SwitchId }
+import ./tables { Column }
 
 // `load` counts, for each channel, the ordered pairs of hosts whose route crosses it.
 pub data Routes { columns: List<Column>, load: List<Int> }
 
-// A channel that leads one hop closer to the destination. Its end is copied here so that the inner
-// loop reads memory in order.
-type Step { channel: ChannelId, to: SwitchId }
+// What can be worked out ahead for the routes to one switch's hosts.
+pub data Survey {
+  descent: Descent,
+  tiling: Tiling?,
+  senders: List<u32>,  // how many hosts are at each place
+}
 
-// A switch, and the part of `Descent.steps` that it can choose from.
-type Fork { switch: SwitchId, first: u32, end: u32 }
+// `host_counts` has a number for each switch.
+pub fn Survey.new(fabric: Fabric, host_counts: [u32], home: SwitchId) -> Survey {
+  descent = Descent(fabric, home)
 
-// All the shortest paths to one switch. The nearest forks come first.
-type Descent { forks: List<Fork>, steps: List<Step> }
+  // Tiles take time to fill, which pays if they're used often and there's much to choose from.
+  is_worth_tiling = host_counts[home] >= 3 and descent.steps.size >= 3 * descent.order.size
+  tiling: Tiling? = if is_worth_tiling { Tiling(descent) } else { none }
+  senders = descent.order.map(switch => host_counts[switch])
+  Survey { descent, tiling, senders }
+}
 
-fn Descent.new(fabric: Fabric, home: SwitchId) -> Descent {
-  var descent = Descent { forks: [], steps: [] }
-  var distance = List<u32?>.filled(fabric.switches.size, none)
-  var queue: List<SwitchId> = [home], done = 0
-  distance[home] = 0
-  while queue.get(done) is some(switch) {
-    done += 1
-    here = distance[switch] else panic("a switch has its distance before it's queued")
-    first = u32(descent.steps.size)
-    for channel in fabric.first_channel[switch]..fabric.first_channel[switch + 1] {
-      to = fabric.channels[channel].to
-      if distance[to] is some(there) {
-        if there < here { descent.steps.push(Step { channel: ChannelId(channel), to }) }
-      } else {
-        distance[to] = here + 1
-        queue.push(to)
+type ExitBits = Int where 0 <= it <= 32
+
+pub type Balancer {
+  exit_bits: ExitBits,
+  keys: List<Int>,
+  top_key: Int,           // No key is higher.
+  cells: List<u32> = [],  // scratch space
+}
+
+pub fn Balancer.new(fabric: Fabric) -> Balancer {
+  keys: List<Int> = List.filled_by(
+    fabric.channels.size,
+    id => id - fabric.first_channel[fabric.channels[id].from] + 1,
+  )
+
+  top_key = keys.max() else 0
+  Balancer { exit_bits: u32(top_key).bit_width(), keys, top_key }
+}
+
+pub fn Balancer.load(self) -> List<Int> { @keys.map(key => key >> @exit_bits) }
+
+// A cell with no step has this key, and every real sum of keys has to be lower.
+const no_step: u32 = 1 << 31
+
+// Returns a column for each host of the survey's switch. Every route starts out in lane 0.
+pub fn Balancer.route(edit self, fabric: Fabric, survey: Survey) -> List<Column> {
+  if survey.tiling is some(tiling) and @exit_bits <= 8 {
+    new_routes = i128(survey.senders[0]) * fabric.hosts.size
+    highest_key = @top_key + (new_routes << @exit_bits)
+    if highest_key * survey.descent.level_ends.size < no_step {
+      return @route_by_tiles(fabric, survey, tiling)
+    }
+  }
+
+  List.filled_by(survey.senders[0], _ => @route_by_steps(fabric, survey))
+}
+
+fn Balancer.route_by_steps(edit self, fabric: Fabric, survey: Survey) -> Column {
+  Descent { order, places, steps, first_step, .. } = survey.descent
+  (exit_bits, exit_mask) = (@exit_bits, (1 << @exit_bits) - 1)
+  edit keys = @keys[..]
+  var least = List.filled(order.size, 0)
+  for place in 1..order.size {
+    var best = Int.max_value()
+    for step in steps[first_step[place]..first_step[place + 1]] {
+      best = min(best, keys[step.channel] + (least[step.to] & ~exit_mask))
+    }
+
+    least[place] = best
+  }
+
+  var column = Column(fabric), passing = copy survey.senders, top_key = @top_key
+  for place in reverse 1..order.size {
+    (switch, exit) = (order[place], least[place] & exit_mask)
+    channel = fabric.first_channel[switch] + exit - 1
+    keys[channel] += Int(passing[place]) << exit_bits
+    top_key = max(top_key, keys[channel])
+    passing[places[fabric.far_ends[channel]]] += passing[place]
+    column.set_exit(switch, exit)
+  }
+
+  @top_key = top_key
+  column
+}
+
+// Finds for each place the least load on a path home, and the cell of that path's first step.
+// A tile writes a whole row, and the next tile overwrites what's past its end.
+simd fn lightest_cells(
+  tiling: Tiling,
+  cells: [u32],
+  exit_mask: u32,
+  edit cost: [u32],
+  edit chosen: [u32],
+) {
+  for tile in tiling.tiles {
+    var best = [no_step; tile_width], best_row = [u32(0); tile_width]
+    targets = tiling.targets[tile.first_row..tile.end_row]
+    start = Int(tile.first_row) * tile_width
+    rows = cells[start..start + targets.size * tile_width]
+    for row, target in targets {
+      beyond = cost[target]
+      for k in 0..tile_width {
+        // This can't wrap, since neither is above no_step and one is below it.
+        total = rows[row * tile_width + k] +% beyond
+        best_row[k] = if total < best[k] { u32(row) } else { best_row[k] }
+        best[k] = min(best[k], total)
       }
     }
 
-    if switch != home {
-      descent.forks.push(Fork { switch, first, end: u32(descent.steps.size) })
+    edit tile_cost = cost[tile.first..Int(tile.first) + tile_width]
+    for k in 0..tile_width { tile_cost[k] = best[k] & ~exit_mask }
+    edit tile_chosen = chosen[tile.first..Int(tile.first) + tile_width]
+    for k in 0..tile_width {
+      tile_chosen[k] = u32(start) +% best_row[k] *% tile_width +% u32(k)
     }
   }
-
-  descent
 }
 
-// Returns the channel by which each switch starts its least loaded path.
-fn Descent.lightest_paths(self, switch_count: Size, load: [Int]) -> List<ChannelId> {
-  var next = List.filled(switch_count, no_channel), cost = List.filled(switch_count, 0)
-  for fork in @forks {
-    var best = no_channel, least = Int.max_value()
-    for step in @steps[fork.first..fork.end] {
-      total = load[step.channel] + cost[step.to]
-      if total < least { (best, least) = (step.channel, total) }
-    }
+fn Balancer.route_by_tiles(
+  edit self,
+  fabric: Fabric,
+  survey: Survey,
+  tiling: Tiling,
+) -> List<Column> {
+  Descent { order, steps, .. } = survey.descent
+  exit_mask = u32((1 << @exit_bits) - 1)
+  @cells.clear()
+  @cells.grow_to(tiling.targets.size * tile_width, no_step)
+  edit cells = @cells[..tiling.targets.size * tile_width]
+  edit keys = @keys[..]
+  step_cells = tiling.cells[..steps.size]
+  for i, step in steps { cells[step_cells[i]] = u32(keys[step.channel]) }
 
-    next[fork.switch] = best
-    cost[fork.switch] = least
+  senders: List<u32> = survey.senders.map(count => count << @exit_bits)
+  var cost = List.filled(order.size + tile_width, u32(0)), chosen = copy cost
+  var passing = copy senders, columns = List<Column>()
+  for _ in 0..survey.senders[0] {
+    lightest_cells(tiling, cells, exit_mask, edit cost, edit chosen)
+    var column = Column(fabric)
+    passing.copy_from(senders)
+    follow_cells(
+      tiling.targets,
+      order,
+      chosen[..order.size],
+      exit_mask,
+      edit passing,
+      edit cells,
+      edit column.exits,
+    )
+    columns.push(column)
   }
 
-  next
+  var top_key = @top_key
+  for i, step in steps {
+    key: Int = cells[step_cells[i]]
+    keys[step.channel] = key
+    top_key = max(top_key, key)
+  }
+
+  @top_key = top_key
+  columns
 }
 
-// Adds to `load` the routes from every host to one destination.
-fn Descent.add_load(self, fabric: Fabric, next: [ChannelId], senders: [Int], edit load: [Int]) {
-  var passing = copy senders
-  for fork in reverse @forks {
-    channel = next[fork.switch]
-    load[channel] += passing[fork.switch]
-    passing[fabric.channels[channel].to] += passing[fork.switch]
+// Adds the routes to one destination to the load of the chosen cells, and notes their exits.
+fn follow_cells(
+  targets: [Place],
+  order: [SwitchId],
+  chosen: [u32],
+  exit_mask: u32,
+  edit passing: [u32],
+  edit cells: [u32],
+  edit exits: [u8],
+) {
+  require chosen.size == order.size, passing.size == order.size, exit_mask <= 255
+  require cells.size == targets.size * tile_width
+
+  hint.no_inline()
+
+  for place in reverse 1..order.size {
+    (cell, routes) = (chosen[place], passing[place])
+    key = cells[cell] + routes
+    cells[cell] = key
+    passing[targets[cell / tile_width]] += routes
+    exits[order[place]] = u8(key & exit_mask)
   }
 }
 
-// Every route starts out in lane 0.
 pub fn balance(fabric: Fabric) -> Routes {
-  var residents = List.filled(fabric.switches.size, List<Int>())
-  for id, host in fabric.hosts { residents[host.switch].push(id) }
-  senders: List<Int> = residents.map(hosts => hosts.size)
-
-  var columns = List.filled(fabric.hosts.size, Column {})
-  var load = List.filled(fabric.channels.size, 0)
+  residents = fabric.residents()
+  host_counts = residents.map(hosts => u32(hosts.size))
+  var balancer = Balancer(fabric), columns = List.filled(fabric.hosts.size, Column {})
   for home, hosts in residents {
     if hosts.is_empty() { continue }
-    descent = Descent(fabric, SwitchId(home))
-    for id in hosts {
-      next = descent.lightest_paths(fabric.switches.size, load)
-      descent.add_load(fabric, next, senders, edit load)
-      columns[id] = Column(fabric)
-      for fork in descent.forks {
-        columns[id].set_exit(fork.switch, next[fork.switch] - fabric.first_channel[fork.switch] + 1)
-      }
-    }
+    survey = Survey(fabric, host_counts, SwitchId(home))
+    for i, column in take balancer.route(fabric, survey) { columns[hosts[i]] = column }
   }
 
-  Routes { columns, load }
+  Routes { columns, load: balancer.load() }
 }

@@ -1,3 +1,4 @@
+import ./plain/routing as plain
 import ./samples
 
 // Returns the fewest hops from each switch to `home`, by relaxing every channel again and again.
@@ -46,4 +47,39 @@ test "parallel cables share the routes equally" {
 
 test "a whole fat tree is balanced perfectly" {
   expect balance(samples.fat_tree(6, 4)).load == List.filled(48, 20)
+}
+
+fn compare_with_plain(fabric: Fabric) {
+  (routes, expected) = (balance(fabric), plain.balance(fabric))
+  expect routes.columns == expected.columns and routes.load == expected.load
+}
+
+test "the routes are the plain version's" (seed: Int) {
+  compare_with_plain(samples.damaged(seed))
+  compare_with_plain(samples.dense(seed))
+}
+
+test "so they are in larger clusters, and past the exits that a byte can count" {
+  compare_with_plain(samples.torus(8))
+  compare_with_plain(samples.fat_tree(20, 18))
+  compare_with_plain(samples.bundle(each(255, 256, 300)))
+}
+
+// A load that's the same on every channel changes no choice, since rival paths are equally long.
+test "and when the loads outgrow a tile's cells" {
+  fabric = samples.fat_tree(6, 8)
+  host_counts = fabric.residents().map(hosts => u32(hosts.size))
+  expect Survey(fabric, host_counts, 0).tiling is not none
+
+  var balancer = Balancer(fabric), columns = List<Column>()
+  extra = (1 << each(20..34)) / 3 - each(0, 400)
+  for edit key in balancer.keys { key += extra << balancer.exit_bits }
+  balancer.top_key += extra << balancer.exit_bits
+  for home in 0..6 {
+    columns.append(balancer.route(fabric, Survey(fabric, host_counts, SwitchId(home))))
+    expect balancer.keys.all(key => key <= balancer.top_key)
+  }
+
+  expected = plain.balance(fabric)
+  expect columns == expected.columns and balancer.load() == expected.load.map(load => load + extra)
 }

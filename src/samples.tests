@@ -59,6 +59,18 @@ pub fn damaged(seed: Int) -> Fabric {
   build(size, List.filled_by(size + rng.below(size), _ => rng.below(size)), pairs)
 }
 
+// Two or three tiers with many cables between them, some of them parallel, and hosts in no order.
+pub fn dense(seed: Int) -> Fabric {
+  var rng = random.new(seed)
+  (width, tiers) = (2 + rng.below(20), 2 + rng.below(2))
+  pairs = List.filled_by(6 * width * tiers, _ => {
+    low = width * rng.below(tiers - 1)
+    (low + rng.below(width), low + width + rng.below(width))
+  })
+
+  build(width * tiers, List.filled_by(24, _ => rng.below(min(width, 6))), pairs)
+}
+
 // Returns the channels that a packet takes from a switch.
 pub fn follow(fabric: Fabric, column: Column, start: Int) -> List<Int> {
   next = column.next(fabric)

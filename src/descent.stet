@@ -1,0 +1,108 @@
+// Finds all the shortest paths to one switch. They don't depend on the load, so any core can do it.
+import ./fabric { ChannelId, Fabric, SwitchId }
+
+// A switch's position in `Descent.order`.
+pub type Place = u32
+
+const unreached: Place = Place.max_value()
+
+// A channel that leads one hop closer to home.
+pub data Step { channel: ChannelId, to: Place }
+
+pub data Descent {
+  order: List<SwitchId>,    // the switches that can reach home, nearest first, and so home itself
+  places: List<Place>,      // of each switch
+  level_ends: List<Place>,  // where the switches at each distance end
+  // Those that leave the switch at place p begin at first_step[p], in order of port.
+  steps: List<Step>,
+  first_step: List<u32>,
+}
+
+pub fn Descent.new(fabric: Fabric, home: SwitchId) -> Descent {
+  switches = fabric.switches.size
+  var order = List.filled(switches, home), places = List.filled(switches, unreached)
+  var first_step = List.filled(switches + 1, u32(0)), level_ends: List<Place> = [1]
+
+  // Only one direction of a cable can be a step. Each is stored before it's known to be one.
+  var steps = List.filled(fabric.channels.size / 2 + 1, Step { channel: 0, to: 0 })
+  var reached: Size = 1, step_count: Size = 0, level_start: Place = 0
+  places[home] = 0
+  while level_start < reached {
+    level_end = Place(reached)
+    for place in level_start..level_end {
+      switch = order[place]
+      first = fabric.first_channel[switch]
+      for i, switch_ahead in fabric.far_ends[first..fabric.first_channel[switch + 1]] {
+        to = places[switch_ahead]
+        steps[step_count] = Step { channel: ChannelId(first + i), to }
+        step_count += Int(to < level_start)
+        if to == unreached {
+          places[switch_ahead] = Place(reached)
+          order[reached] = switch_ahead
+          reached += 1
+        }
+      }
+
+      first_step[place + 1] = u32(step_count)
+    }
+
+    if reached > level_end { level_ends.push(Place(reached)) }
+    level_start = level_end
+  }
+
+  order.truncate(reached)
+  steps.truncate(step_count)
+  Descent { order, places, level_ends, steps, first_step }
+}
+
+pub const tile_width = 16
+
+// Up to `tile_width` switches at one distance from home, from place `first` on.
+pub data Tile { first: Place, size: u32, first_row: u32, end_row: u32 }
+
+// The steps laid out for vector code. A tile has a row of cells for each switch that its own step
+// to, with a cell for each of them. Switches that were reached together tend to share neighbors, so
+// in a cluster such as a fat tree most cells have a step.
+pub data Tiling {
+  tiles: List<Tile>,
+  targets: List<Place>,  // where each row's steps lead
+  cells: List<u32>,      // of each step, counting across the rows
+}
+
+pub fn Tiling.new(descent: Descent) -> Tiling {
+  var tiles = List<Tile>(), targets = List<Place>(), cells = List.filled(descent.steps.size, u32(0))
+
+  // For each place, the cell after the latest that leads there.
+  var next_cell = List.filled(descent.order.size, 0)
+  for level in 1..descent.level_ends.size {
+    level_end: Int = descent.level_ends[level]
+    for first in Int(descent.level_ends[level - 1])..level_end by tile_width {
+      (size, first_row) = (min(tile_width, level_end - first), targets.size)
+      for column in 0..size {
+        for i in descent.first_step[first + column]..descent.first_step[first + column + 1] {
+          to = descent.steps[i].to
+          latest = next_cell[to] - 1
+          var cell = (latest & -tile_width) + column
+
+          // Parallel cables take a row each.
+          if latest < first_row * tile_width or cell == latest {
+            cell = targets.size * tile_width + column
+            targets.push(to)
+          }
+
+          next_cell[to] = cell + 1
+          cells[i] = u32(cell)
+        }
+      }
+
+      tiles.push(Tile {
+        first: Place(first),
+        size: u32(size),
+        first_row: u32(first_row),
+        end_row: u32(targets.size),
+      })
+    }
+  }
+
+  Tiling { tiles, targets, cells }
+}
