@@ -1,53 +1,66 @@
 import random
+import ./samples
+import ./witness
 
-// The plain version searches the whole list of edges every time.
-fn plain_reaches(edges: [(Node, Node)], start: Node, goal: Node) -> Bool {
-  var reached = Set.of([start]), size = 0
-  while reached.size > size {
-    size = reached.size
-    for (tail, head) in edges {
-      if reached.has(tail) { reached.add(head) }
-    }
+// Returns the turns of a short random walk that the graph lacks.
+fn new_turns(fabric: Fabric, known: Set<Edge>, edit rng: random.Rng) -> List<Edge> {
+  var edges = List<Edge>(), tail = ChannelId(rng.below(fabric.channels.size))
+  for _ in 0..1 + rng.below(4) {
+    switch = fabric.channels[tail].to
+    head =
+      ChannelId(rng.between(fabric.first_channel[switch], fabric.first_channel[switch + 1] - 1))
+    if not known.has(Edge { tail, head }) { edges.push_unique(Edge { tail, head }) }
+    tail = head
   }
 
-  reached.has(goal)
+  edges
 }
 
-test "an edge is refused exactly when a plain search finds a way back" (
-  seed: Int,
-  is_cramped: Bool,
-) {
-  var rng = random.new(seed), edges = List<(Node, Node)>()
-  size: Size = 1 + rng.below(24)
-  var graph = if is_cramped { Graph(size, span: (size + 1) * (size + 1)) } else { Graph(size) }
-  for _ in 0..100 {
-    if rng.chance(0.2) and edges.pop() is some((tail, head)) { graph.undo(tail, head) }
-
-    (tail, head) = (Node(rng.below(size)), Node(rng.below(size)))
-    closes_cycle = plain_reaches(edges, head, tail)
-    if graph.add(tail, head) is some(path) {
-      expect closes_cycle and path.first() == head and path.last() == tail
-      expect Set.of(path).size == path.size
-      for i in 1..path.size { expect edges.has((path[i - 1], path[i])) }
-    } else {
-      expect not closes_cycle
-      edges.push((tail, head))
+// The plainer graph is itself compared with a search from scratch.
+fn compare_with_witness(fabric: Fabric, seed: Int, tuning: Tuning) {
+  shape = Shape(fabric)
+  var graph = Graph(shape, tuning), plain = witness.Graph(fabric.channels.size)
+  var rng = random.new(seed), known = Set<Edge>()
+  for _ in 0..300 {
+    edges = new_turns(fabric, known, edit rng)
+    var start = edges.size
+    while start > 0 and plain.add(edges[start - 1].tail, edges[start - 1].head) is none {
+      start -= 1
     }
 
-    expect edges.all(((low, high)) => graph.marks[low].rank < graph.marks[high].rank)
+    if graph.add(shape, edges) is some(refusal) {
+      expect refusal.start < start
+      for edge in edges[start..] { plain.undo(edge.tail, edge.head) }
+      edge = edges[refusal.start]
+      expect not refusal.is_alone or plain.add(edge.tail, edge.head) is not none
+    } else {
+      expect start == 0
+      known.extend(edges)
+    }
+
+    expect known.all(edge => graph.ranks[edge.tail] < graph.ranks[edge.head])
   }
+}
+
+test "turns are refused exactly when they close a cycle" (seed: Int, is_cramped: Bool) {
+  fabric = each(samples.torus(4), samples.bundle(40), samples.damaged(seed))
+  size = fabric.channels.size
+  if size == 0 { return }
+
+  span = if is_cramped { (size + 1) * (size + 1) } else { 1 << 60 }
+  compare_with_witness(fabric, seed, Tuning { span, long_search: each(0, 100) })
 }
 
 // Each edge points the wrong way at first. A search from scratch would walk the chain every time.
 test "a check's work doesn't grow with the graph" {
   size: Size = 20_000
-  var graph = Graph(size)
-  for node in 1..size {
-    expect graph.add(Node(node), Node(node - 1)) is none
-    expect graph.forward.work + graph.backward.work <= 3
-  }
+  fabric = samples.ring(size)
+  shape = Shape(fabric)
+  var graph = Graph(shape)
 
-  searches = graph.searches
-  expect graph.add(Node(size - 1), 0) is none and graph.searches == searches
-  expect graph.add(0, 2) == [2, 1, 0] and graph.forward.work + graph.backward.work <= 6
+  // The first channel of each switch but 0 leads to the switch before.
+  for switch in 2..size {
+    edge = Edge { tail: ChannelId(2 * switch), head: ChannelId(2 * switch - 2) }
+    expect graph.add(shape, [edge]) is none and graph.forward.done + graph.backward.done <= 3
+  }
 }

@@ -55,6 +55,9 @@ pub fn Descent.new(fabric: Fabric, home: SwitchId) -> Descent {
   Descent { order, places, level_ends, steps, first_step }
 }
 
+// Returns the switches that are two or more hops from home, nearest first.
+pub fn Descent.far(self) -> List<SwitchId> { @order[@level_ends[min(1, @level_ends.size - 1)]..] }
+
 pub const tile_width = 16
 
 // Up to `tile_width` switches at one distance from home, from place `first` on.

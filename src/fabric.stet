@@ -63,6 +63,12 @@ pub fn Fabric.residents(self) -> List<List<Int>> {
   residents
 }
 
+pub fn Fabric.has_hosts(self) -> List<Bool> {
+  var has_hosts = List.filled(@switches.size, false)
+  for host in @hosts { has_hosts[host.switch] = true }
+  has_hosts
+}
+
 // Groups the switches into islands, which are joined within by working cables and cut off from each
 // other. Returns a number for each switch, which is the first switch of its island.
 pub fn Fabric.islands(self) -> List<SwitchId> {

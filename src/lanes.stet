@@ -3,7 +3,14 @@
 // A route that takes one channel and then another makes a *turn*: its packets hold a buffer of the
 // first while they wait for one of the second. Each lane keeps a graph of its turns. All the hosts
 // on a switch share their route to a destination, and so they share its lane.
-import ./acyclic { Graph }
+//
+// Nearly every route either has a turn that a lane has banned, or has only turns that it holds
+// already. One sweep over a destination's routes finds those for a whole *bank* of lanes, and only
+// the rest go to the graphs. A bank depends on nothing but the routes that the one before passes
+// on.
+import hint
+import ./acyclic { Edge, Graph, Shape }
+import ./descent { Descent }
 import ./fabric { ChannelId, Fabric, SwitchId }
 import ./tables { Column, Lane, no_channel }
 
@@ -12,139 +19,229 @@ pub type LaneCount = Int where 1 <= it <= 256, "must be from 1 to 256"
 // `destination` is the position of a host.
 pub data Route { source: SwitchId, destination: Size }
 
-// The route fits in no lane. For each lane, `cycles` has channels of which each would wait for the
-// next, and the last for the first.
-pub data Shortage { route: Route, cycles: List<List<ChannelId>> }
-
-// A turn is banned once it's known to close a cycle by itself. That never stops being true.
-type TurnState = unused | used | banned
-
-// Whether the route from a switch to the current destination can go in a lane. If it fits, all its
-// turns are there already. Routes to one destination merge, so most stop at a known switch soon.
-type Fit = unknown | fits | clashes
-
-// `id` is the turn's place in a Layer's `turns`. The held channel leaves `switch`.
-type Turn { switch: SwitchId, held: ChannelId, wanted: ChannelId, id: Size }
-
 // The turn from this channel into channel c has the id `turn_offset + c`.
-type Hop { to: SwitchId, turn_offset: Int }
+pub data Hop { to: SwitchId, turn_offset: Int }
 
-type Layout { hops: List<Hop>, turn_count: Size }
+// What all the banks share.
+pub data Layout { hops: List<Hop>, turn_count: Size, shape: Shape, is_source: List<Bool> }
 
-// What's known about one lane. `route` and `added` are scratch space.
-type Layer {
-  graph: Graph,
-  turns: List<TurnState>,
-  fit: List<Fit>,
-  route: List<Turn> = [],
-  added: List<Turn> = [],
-}
-
-fn Layout.new(fabric: Fabric) -> Layout {
+pub fn Layout.new(fabric: Fabric) -> Layout {
   var hops = List<Hop>(), turn_count = 0
-  for channel in fabric.channels {
-    first: Int = fabric.first_channel[channel.to]
-    hops.push(Hop { to: channel.to, turn_offset: turn_count - first })
-    turn_count += fabric.first_channel[channel.to + 1] - first
+  for to in fabric.far_ends {
+    first: Int = fabric.first_channel[to]
+    hops.push(Hop { to, turn_offset: turn_count - first })
+    turn_count += fabric.first_channel[to + 1] - first
   }
 
-  Layout { hops, turn_count }
+  Layout { hops, turn_count, shape: Shape(fabric), is_source: fabric.has_hosts() }
 }
 
-// Returns the first turn on the route from a switch, or none if it has fewer than two channels.
-inline fn Layout.first_turn(self, next: [ChannelId], switch: SwitchId) -> Turn? {
-  held = next[switch]
-  if held == no_channel { return none }
-  hop = @hops[held]
-  wanted = next[hop.to]
-  if wanted == no_channel { return none }
-  Turn { switch, held, wanted, id: hop.turn_offset + wanted }
+pub const bank_size = 4
+
+// What's known of a turn, or of any turn on a route, in each of a bank's lanes. The low bits say
+// which lanes lack it, and the high bits which can't take it. That never stops being true.
+type Status = u8
+
+const lacking: Status = 0x01
+const barred: Status = 0x10
+
+// The first lane that doesn't bar a route, counting within the bank, or `bank_size` if they all do.
+inline fn first_open(status: Status) -> u8 {
+  open = ~status >> 4
+  u8(Int(open & 1 == 0)) + u8(Int(open & 3 == 0)) + u8(Int(open & 7 == 0)) + u8(Int(open == 0))
 }
 
-fn Layer.new(fabric: Fabric, layout: Layout) -> Layer {
-  Layer {
-    graph: Graph(fabric.channels.size),
-    turns: List.filled(layout.turn_count, TurnState.unused),
-    fit: List.filled(fabric.switches.size, Fit.unknown),
+// Whether that lane lacks any of its turns.
+inline fn needs_graph(status: Status) -> Bool {
+  open = ~status >> 4
+  status & open & (0 -% open) != 0
+}
+
+// A turn that a lane lacks, and its position on the route.
+type Gap { id: Size, place: Size }
+
+pub type Bank {
+  first_lane: Lane,
+  is_last: Bool,
+  graphs: List<Graph>,  // for the lanes that have been tried
+  turns: List<Status>,
+  // The rest is for the current destination. `routes` has the status of each switch's route.
+  routes: List<Status>,
+  is_undecided: List<u8>,
+  walked: List<SwitchId> = [],
+  gaps: List<Gap> = [],
+  edges: List<Edge> = [],
+  absent: Status,  // bars the lanes past the last one
+}
+
+pub fn Bank.new(layout: Layout, first_lane: Lane, available: LaneCount) -> Bank {
+  require first_lane < available
+
+  size = min(available - first_lane, bank_size)
+  Bank {
+    first_lane,
+    is_last: first_lane + size == available,
+    graphs: [Graph(layout.shape)],
+    turns: List.filled(layout.turn_count, Status(0x0f)),
+    routes: List.filled(layout.is_source.size, Status(0)),
+    is_undecided: List.filled(layout.is_source.size, u8(0)),
+    absent: u8.wrap(0xf0 << size),
   }
 }
 
-// Adds all the turns of the route from `source`, or else returns false and adds none.
-fn Layer.admit(edit self, layout: Layout, next: [ChannelId], source: SwitchId) -> Bool {
-  @route.clear()
-  var at = source
-  while @fit[at] == :unknown and layout.first_turn(next, at) is some(turn) {
-    @route.push(turn)
-    if @turns[turn.id] == :banned { return @reject(@route.size) }
-    at = layout.hops[turn.held].to
+// Finds the status of every route. `far` has the switches whose routes have a turn, nearest first.
+fn sweep(hops: [Hop], turns: [Status], next: [ChannelId], far: [SwitchId], edit routes: [Status]) {
+  require routes.size == next.size
+
+  hint.no_inline()
+
+  for switch in far {
+    hop = hops[next[switch]]
+    routes[switch] = routes[hop.to] | turns[hop.turn_offset + next[hop.to]]
   }
+}
 
-  if @fit[at] == :clashes { return @reject(@route.size) }
+// A route that's still waiting has the bank's first lane. This gives each its lane, or the next
+// bank's first, unless that takes a graph, or there's no next bank.
+simd fn Bank.decide_by_status(edit self, is_source: [Bool], edit lanes: [Lane]) {
+  (first_lane, is_last) = (@first_lane, @is_last)
+  (routes, sources) = (@routes[..lanes.size], is_source[..lanes.size])
+  edit is_undecided = @is_undecided[..lanes.size]
+  for switch, edit lane in lanes {
+    status = routes[switch]
+    is_waiting = sources[switch] & (lane == first_lane)
+    is_hard = needs_graph(status) | (is_last & (status >= 0xf0))
+    is_undecided[switch] = u8(Int(is_waiting & is_hard))
 
-  // Starting from the far end shows just which of the switches on the way clash too.
-  @added.clear()
-  for place in reverse 0..@route.size {
-    turn = @route[place]
-    if @turns[turn.id] == :used { continue }
-    if @graph.add(turn.held, turn.wanted) is some(path) {
-      if not @added.any(new => path.has(new.held)) { @turns[turn.id] = :banned }
-      for new in reverse @added { @graph.undo(new.held, new.wanted) }
-      return @reject(place + 1)
+    // This can't wrap, since lane 255 is in the last bank.
+    lane = if is_waiting & (not is_hard) { lane +% first_open(status) } else { lane }
+  }
+}
+
+// Adds all the turns of the route from `source` to a lane, or else bars it from there.
+inline fn Bank.admit(
+  edit self,
+  layout: Layout,
+  next: [ChannelId],
+  source: SwitchId,
+  lane: u8,
+) -> Bool {
+  (lacks, bars) = (lacking << lane, barred << lane)
+  edit routes = @routes[..]
+  @walked.clear()
+  @gaps.clear()
+  @edges.clear()
+
+  // Routes to one destination merge, so most soon come to a switch whose own is settled.
+  var at = source, status = routes[at]
+  while status & (lacks | bars) == lacks {
+    held = next[at]
+    hop = layout.hops[held]
+    wanted = next[hop.to]
+    id: Size = hop.turn_offset + wanted
+    @walked.push(at)
+    if @turns[id] & lacks != 0 {
+      @gaps.push(Gap { id, place: @walked.size })
+      @edges.push(Edge { tail: held, head: wanted })
     }
 
-    @added.push(turn)
+    at = hop.to
+    status = routes[at] | (@turns[id] & bars)
   }
 
-  for turn in @added { @turns[turn.id] = :used }
-  for turn in @route { @fit[turn.switch] = :fits }
-  true
-}
+  var barred_count = @walked.size
+  if status & bars == 0 {
+    while @graphs.size <= lane { @graphs.push(Graph(layout.shape)) }
+    refusal = @graphs[lane].add(layout.shape, @edges) else {
+      for gap in @gaps { @turns[gap.id] &= ~lacks }
+      for switch in @walked { routes[switch] &= ~lacks }
+      return true
+    }
 
-// Notes that the routes from the first `count` switches of this one clash, and returns false.
-fn Layer.reject(edit self, count: Size) -> Bool {
-  for turn in @route[..count] { @fit[turn.switch] = :clashes }
+    gap = @gaps[refusal.start]
+    if refusal.is_alone { @turns[gap.id] |= bars }
+    barred_count = gap.place
+  }
+
+  for switch in @walked[..barred_count] { routes[switch] |= bars }
   false
 }
 
-// Returns the cycle that keeps a route out. It leaves some of the route's turns in the graph.
-fn Layer.cycle(edit self, layout: Layout, next: [ChannelId], source: SwitchId) -> List<ChannelId> {
-  var at = source
-  while layout.first_turn(next, at) is some(turn) {
-    if @graph.add(turn.held, turn.wanted) is some(path) { return path }
-    at = layout.hops[turn.held].to
+// What became of the routes to one destination.
+pub type Progress = placed | passed_on | refused(SwitchId)
+
+// Places those of a column's routes that have got as far as this bank. `far` has the switches that
+// are two or more hops from the destination, nearest first.
+pub simd fn Bank.place(
+  edit self,
+  fabric: Fabric,
+  layout: Layout,
+  far: [SwitchId],
+  edit column: Column,
+) -> Progress {
+  next = column.next(fabric)
+  @routes.fill(@absent)
+  sweep(layout.hops, @turns, next, far, edit @routes)
+
+  var lanes = column.lanes.take()
+  lanes.grow_to(next.size, 0)
+  @decide_by_status(layout.is_source, edit lanes)
+
+  var source: Size = 0
+  loop {
+    source += @is_undecided[source..].find_or_end(1)
+    if source == lanes.size { break }
+
+    var lane = first_open(@routes[source])
+    while lane < bank_size and not @admit(layout, next, SwitchId(source), lane) {
+      lane = first_open(@routes[source])
+    }
+
+    if lane == bank_size and @is_last {
+      column.lanes = lanes
+      return :refused(SwitchId(source))
+    }
+
+    lanes[source] += lane
+    source += 1
   }
 
-  panic("a route that was refused closes a cycle")
+  var highest: Lane = 0
+  for lane in lanes { highest = max(highest, lane) }
+  if highest > 0 { column.lanes = lanes }
+  if highest < Int(@first_lane) + bank_size { :placed } else { :passed_on }
 }
 
-// Fills in each column's lanes. For each lane that it took, it returns ranks for the channels,
-// which every route in that lane climbs. If it fails, the routes before the one that it names have
-// their lanes, in order of destination and then of source.
+// For each lane that the bank has taken, returns ranks for the channels, which every route in that
+// lane climbs.
+pub fn Bank.ranks(self) -> List<List<Int>> { @graphs.map(graph => graph.ranks) }
+
+// Fills in each column's lanes, and returns each lane's ranks. It fails with the first route that
+// fits in no lane. Those before it have their lanes, in order of destination and then of source.
 pub fn assign(fabric: Fabric, edit columns: [Column], available: LaneCount) -> List<List<Int>> {
-  claim if succeeds { result.size <= available }
-
   layout = Layout(fabric)
-  sources = fabric.sources()
-  var layers: List<Layer> = [Layer(fabric, layout)]
+  var banks: List<Bank> = [Bank(layout, 0, available)], far = List<SwitchId>()
   for destination, edit column in columns {
-    for edit layer in layers { layer.fit.fill(:unknown) }
-    next = column.next(fabric)
-    for source in sources {
-      var lane = 0
-      while not layers[lane].admit(layout, next, source) {
-        lane += 1
-        if lane == available {
-          var cycles = List<List<ChannelId>>()
-          for edit layer in layers { cycles.push(layer.cycle(layout, next, source)) }
-          fail Shortage { route: Route { source, destination }, cycles }
-        }
+    home = fabric.hosts[destination].switch
+    if destination == 0 or home != fabric.hosts[destination - 1].switch {
+      far = Descent(fabric, home).far()
+    }
 
-        if lane == layers.size { layers.push(Layer(fabric, layout)) }
+    var bank = 0
+    loop {
+      match banks[bank].place(fabric, layout, far, edit column) {
+        :placed => break
+        :passed_on => bank += 1
+        :refused(source) => {
+          for later in source..fabric.switches.size { column.set_lane(later, 0) }
+          if column.lanes.all(lane => lane == 0) { column.lanes = [] }
+          fail Route { source, destination }
+        }
       }
 
-      column.set_lane(source, Lane(lane))
+      if bank == banks.size { banks.push(Bank(layout, Lane(bank * bank_size), available)) }
     }
   }
 
-  layers.map(layer => layer.graph.ranks())
+  banks.flat_map(bank => bank.ranks())
 }

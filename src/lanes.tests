@@ -1,3 +1,4 @@
+import ./replay
 import ./routing
 import ./samples
 
@@ -43,11 +44,12 @@ fn plain_assign(fabric: Fabric, available: Size) -> Plain {
 fn compare_with_plain(fabric: Fabric, available: LaneCount) {
   plain = plain_assign(fabric, available)
   var columns = routing.balance(fabric).columns
-  ranks = assign(fabric, edit columns, available) catch shortage {
-    expect plain.refused == shortage.route and columns == plain.columns
-    expect shortage.cycles.size == available
-    own = turns_of(fabric, columns[shortage.route.destination], shortage.route.source)
-    for lane, cycle in shortage.cycles {
+  ranks = assign(fabric, edit columns, available) catch refused {
+    expect plain.refused == refused and columns == plain.columns
+    cycles = replay.cycles(fabric, columns, refused, available)
+    expect cycles.size == available
+    own = turns_of(fabric, columns[refused.destination], refused.source)
+    for lane, cycle in cycles {
       expect cycle.size > 0
       for i, held in cycle {
         expect (plain.lanes[lane] + own).has((held, cycle[(i + 1) % cycle.size]))
@@ -69,6 +71,22 @@ test "a torus, which takes several lanes, agrees with the plain version" {
   compare_with_plain(samples.torus(6), each(1, 2, 3, 8))
 }
 
+// It takes more than one bank, and a replay panics if it would have chosen any other lane.
+test "a larger torus is refused by each bank in turn, until there are enough lanes" {
+  fabric = samples.torus(14)
+  needed = lanes_for(fabric, 256)
+  expect needed > bank_size + 2 and lanes_for(fabric, needed) == needed
+
+  available = each(bank_size, bank_size + 1, needed - 1)
+  var columns = routing.balance(fabric).columns
+  _ = assign(fabric, edit columns, available) catch refused {
+    expect replay.cycles(fabric, columns, refused, available).size == available
+    return
+  }
+
+  expect false
+}
+
 fn lanes_for(fabric: Fabric, available: LaneCount) -> Size {
   var columns = routing.balance(fabric).columns
   assign(fabric, edit columns, available).size
@@ -76,4 +94,4 @@ fn lanes_for(fabric: Fabric, available: LaneCount) -> Size {
 
 expect lanes_for(samples.fat_tree(6, 4), 8) == 1
 expect lanes_for(samples.ring(5), 8) == 2
-expect lanes_for(samples.ring(5), 1) fails Shortage { .. }
+expect lanes_for(samples.ring(5), 1) fails Route { .. }

@@ -65,7 +65,7 @@ fn build_tables(fabric: Fabric, available: LaneCount) -> Accepted {
   io.print_error(report.describe_load(routes.load))
 
   ranks = lanes.assign(fabric, edit routes.columns, available) catch e {
-    io.print_error(shortage.explain(fabric, routes.columns, e))
+    io.print_error(shortage.explain(fabric, routes.columns, e, available))
     fail Failure.too_few_lanes("these routes don't fit in {available.with_noun("lane")}")
   }
 

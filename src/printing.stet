@@ -45,13 +45,11 @@ type Printer {
 }
 
 fn Printer.new(fabric: Fabric, columns: [Column]) -> Printer {
-  var has_hosts = List.filled(fabric.switches.size, false)
-  for host in fabric.hosts { has_hosts[host.switch] = true }
   starts: List<Text> = fabric.hosts.map(host => "  {host.name} port ")
   Printer {
     fabric,
     columns,
-    has_hosts,
+    has_hosts: fabric.has_hosts(),
     has_lanes: columns.any(column => not column.lanes.is_empty()),
     room: starts.sum(start => start.size + longest_end.size) + line_room,
     starts,

@@ -1,7 +1,8 @@
 // Explains a shortage of lanes. Each wait in a cycle is traced back through the tables to a route
 // that makes it, so that the operator can confirm the cycle by hand.
 import ./fabric { ChannelId, Fabric, SwitchId }
-import ./lanes { Route, Shortage }
+import ./lanes { LaneCount, Route }
+import ./replay
 import ./tables { Column, no_channel }
 
 fn makes_turn(
@@ -51,13 +52,13 @@ fn route_name(fabric: Fabric, route: Route) -> Text {
   "the route from {fabric.switches[route.source]} to {fabric.hosts[route.destination].name}"
 }
 
-pub fn explain(fabric: Fabric, columns: [Column], shortage: Shortage) -> Text {
-  var text = "not enough lanes: {route_name(fabric, shortage.route)} closes a cycle in every lane"
-  for lane, cycle in shortage.cycles {
+pub fn explain(fabric: Fabric, columns: [Column], refused: Route, available: LaneCount) -> Text {
+  var text = "not enough lanes: {route_name(fabric, refused)} closes a cycle in every lane"
+  for lane, cycle in replay.cycles(fabric, columns, refused, available) {
     text.add("\nin lane {lane}:")
     for place, held in cycle {
       wanted = cycle[(place + 1) % cycle.size]
-      route = cause(fabric, columns, shortage.route, lane, held, wanted)
+      route = cause(fabric, columns, refused, lane, held, wanted)
       text.add("\n  {fabric.channel_name(held)} waits for {fabric.channel_name(wanted)}")
       text.add(" on {route_name(fabric, route)}")
     }

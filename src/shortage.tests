@@ -1,10 +1,11 @@
+import ./lanes
 import ./routing
 import ./samples
 
 // Reads the explanation as an operator would, and follows each route that it names.
-fn confirm(fabric: Fabric, columns: [Column], shortage: Shortage) {
-  sections = explain(fabric, columns, shortage).split_text("\nin lane ").list()
-  expect sections.size == 1 + shortage.cycles.size
+fn confirm(fabric: Fabric, columns: [Column], refused: Route, available: LaneCount) {
+  sections = explain(fabric, columns, refused, available).split_text("\nin lane ").list()
+  expect sections.size == 1 + available
   for lane, section in sections[1..] {
     var helds = List<Text>(), wanteds = List<Text>(), names_refused = false
     for line in section.lines()[1..] {
@@ -13,10 +14,10 @@ fn confirm(fabric: Fabric, columns: [Column], shortage: Shortage) {
 
       source = from[1..].to_int() else panic("a switch is called s and its number")
       destination = to[1..].to_int() else panic("a host is called h and its number")
-      if (Route { source: SwitchId(source), destination }) == shortage.route {
+      if (Route { source: SwitchId(source), destination }) == refused {
         names_refused = true
       } else {
-        expect (destination, source) < (Int(shortage.route.destination), Int(shortage.route.source))
+        expect (destination, source) < (Int(refused.destination), Int(refused.source))
         expect columns[destination].lane(source) == lane
       }
 
@@ -32,10 +33,10 @@ fn confirm(fabric: Fabric, columns: [Column], shortage: Shortage) {
 }
 
 // Returns false if the lanes suffice.
-fn is_explained(fabric: Fabric, available: lanes.LaneCount) -> Bool {
+fn is_explained(fabric: Fabric, available: LaneCount) -> Bool {
   var columns = routing.balance(fabric).columns
-  _ = lanes.assign(fabric, edit columns, available) catch shortage {
-    confirm(fabric, columns, shortage)
+  _ = lanes.assign(fabric, edit columns, available) catch refused {
+    confirm(fabric, columns, refused, available)
     return true
   }
 
