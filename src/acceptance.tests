@@ -1,25 +1,15 @@
-import ./lanes
-import ./routing
-import ./samples
+import ./samples { Plan, plan_for }
 
-data Draft { fabric: Fabric, columns: List<Column>, ranks: List<List<Int>> }
-
-fn draft_for(fabric: Fabric) -> Draft {
-  var columns = routing.balance(fabric).columns
-  ranks = lanes.assign(fabric, edit columns, 256)
-  Draft { fabric, columns, ranks }
-}
-
-fn Draft.is_accepted(self) -> Bool { accept(@fabric, @columns, @ranks) is not none }
+fn is_accepted(draft: Plan) -> Bool { accept(draft.fabric, draft.columns, draft.ranks) is not none }
 
 // The claims would hold of a check that refused everything.
 test "the tables that we build are accepted" (seed: Int) {
-  expect draft_for(samples.damaged(seed)).is_accepted()
+  expect is_accepted(plan_for(samples.damaged(seed)))
 }
 
 test "so are those of larger clusters" {
-  expect draft_for(samples.torus(12)).is_accepted()
-  expect draft_for(samples.fat_tree(16, 8)).is_accepted()
+  expect is_accepted(plan_for(samples.torus(12)))
+  expect is_accepted(plan_for(samples.fat_tree(16, 8)))
 }
 
 type Flaw =
@@ -34,8 +24,8 @@ type Flaw =
 
 // The ring has 10 channels, two from each switch. The first of switch 1 leads back to switch 0.
 test "tables with a flaw are refused" {
-  var draft = draft_for(samples.ring(5))
-  expect draft.is_accepted()
+  var draft = plan_for(samples.ring(5))
+  expect is_accepted(draft)
   match each(Flaw.all) {
     :gap => draft.columns[2].set_exit(1, 0)
     :loop_back => draft.columns[2].set_exit(1, 1)
@@ -47,5 +37,5 @@ test "tables with a flaw are refused" {
     :lost_column => draft.columns.truncate(4)
   }
 
-  expect not draft.is_accepted()
+  expect not is_accepted(draft)
 }

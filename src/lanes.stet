@@ -10,7 +10,6 @@
 // on.
 import hint
 import ./acyclic { Edge, Graph, Shape }
-import ./descent { Descent }
 import ./fabric { ChannelId, Fabric, SwitchId }
 import ./tables { Column, Lane, no_channel }
 
@@ -215,33 +214,3 @@ pub simd fn Bank.place(
 // For each lane that the bank has taken, returns ranks for the channels, which every route in that
 // lane climbs.
 pub fn Bank.ranks(self) -> List<List<Int>> { @graphs.map(graph => graph.ranks) }
-
-// Fills in each column's lanes, and returns each lane's ranks. It fails with the first route that
-// fits in no lane. Those before it have their lanes, in order of destination and then of source.
-pub fn assign(fabric: Fabric, edit columns: [Column], available: LaneCount) -> List<List<Int>> {
-  layout = Layout(fabric)
-  var banks: List<Bank> = [Bank(layout, 0, available)], far = List<SwitchId>()
-  for destination, edit column in columns {
-    home = fabric.hosts[destination].switch
-    if destination == 0 or home != fabric.hosts[destination - 1].switch {
-      far = Descent(fabric, home).far()
-    }
-
-    var bank = 0
-    loop {
-      match banks[bank].place(fabric, layout, far, edit column) {
-        :placed => break
-        :passed_on => bank += 1
-        :refused(source) => {
-          for later in source..fabric.switches.size { column.set_lane(later, 0) }
-          if column.lanes.all(lane => lane == 0) { column.lanes = [] }
-          fail Route { source, destination }
-        }
-      }
-
-      if bank == banks.size { banks.push(Bank(layout, Lane(bank * bank_size), available)) }
-    }
-  }
-
-  banks.flat_map(bank => bank.ranks())
-}

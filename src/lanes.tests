@@ -1,5 +1,6 @@
+import ./plain/routing
+import ./planning
 import ./replay
-import ./routing
 import ./samples
 
 type Turns = List<(Int, Int)>
@@ -43,8 +44,8 @@ fn plain_assign(fabric: Fabric, available: Size) -> Plain {
 
 fn compare_with_plain(fabric: Fabric, available: LaneCount) {
   plain = plain_assign(fabric, available)
-  var columns = routing.balance(fabric).columns
-  ranks = assign(fabric, edit columns, available) catch refused {
+  planning.Plan { columns, lanes, .. } = planning.plan(fabric, available)
+  if lanes is :fall_short(refused) {
     expect plain.refused == refused and columns == plain.columns
     cycles = replay.cycles(fabric, columns, refused, available)
     expect cycles.size == available
@@ -60,7 +61,8 @@ fn compare_with_plain(fabric: Fabric, available: LaneCount) {
   }
 
   expect plain.refused is none and columns == plain.columns
-  expect ranks.size == max(1, plain.lanes.count(turns => not turns.is_empty()))
+  expect lanes is :suffice(ranks)
+    and ranks.size == max(1, plain.lanes.count(turns => not turns.is_empty()))
 }
 
 test "the lanes are the plain version's, and a shortage shows real cycles" (seed: Int) {
@@ -74,24 +76,20 @@ test "a torus, which takes several lanes, agrees with the plain version" {
 // It takes more than one bank, and a replay panics if it would have chosen any other lane.
 test "a larger torus is refused by each bank in turn, until there are enough lanes" {
   fabric = samples.torus(14)
-  needed = lanes_for(fabric, 256)
+  needed = samples.plan_for(fabric).lane_count
   expect needed > bank_size + 2 and lanes_for(fabric, needed) == needed
 
   available = each(bank_size, bank_size + 1, needed - 1)
-  var columns = routing.balance(fabric).columns
-  _ = assign(fabric, edit columns, available) catch refused {
-    expect replay.cycles(fabric, columns, refused, available).size == available
-    return
-  }
-
-  expect false
+  plan = planning.plan(fabric, available)
+  :fall_short(refused) = plan.lanes else panic("it needs more lanes")
+  expect replay.cycles(fabric, plan.columns, refused, available).size == available
 }
 
-fn lanes_for(fabric: Fabric, available: LaneCount) -> Size {
-  var columns = routing.balance(fabric).columns
-  assign(fabric, edit columns, available).size
+fn lanes_for(fabric: Fabric, available: LaneCount) -> Size? {
+  :suffice(ranks) = planning.plan(fabric, available).lanes else return none
+  ranks.size
 }
 
 expect lanes_for(samples.fat_tree(6, 4), 8) == 1
 expect lanes_for(samples.ring(5), 8) == 2
-expect lanes_for(samples.ring(5), 1) fails Route { .. }
+expect lanes_for(samples.ring(5), 1) is none

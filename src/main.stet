@@ -5,10 +5,10 @@ import system
 import ./acceptance { Accepted }
 import ./fabric { Fabric }
 import ./lanes { LaneCount }
+import ./planning { Plan }
 import ./printing
 import ./promises
 import ./report
-import ./routing
 import ./shortage
 import ./simulation { Positive, Settings }
 import ./traffic
@@ -61,16 +61,19 @@ fn refuse_to_overwrite(source: Path?, out: Path?) {
 fn build_tables(fabric: Fabric, available: LaneCount) -> Accepted {
   claim if succeeds { result.fabric == fabric and result.lane_count <= available }
 
-  var routes = routing.balance(fabric)
-  io.print_error(report.describe_load(routes.load))
+  Plan { columns, load, lanes } = planning.plan(fabric, available)
+  io.print_error(report.describe_load(load))
 
-  ranks = lanes.assign(fabric, edit routes.columns, available) catch e {
-    io.print_error(shortage.explain(fabric, routes.columns, e, available))
-    fail Failure.too_few_lanes("these routes don't fit in {available.with_noun("lane")}")
+  ranks = match take lanes {
+    :suffice(ranks) => ranks
+    :fall_short(refused) => {
+      io.print_error(shortage.explain(fabric, columns, refused, available))
+      fail Failure.too_few_lanes("these routes don't fit in {available.with_noun("lane")}")
+    }
   }
 
-  accepted = acceptance.accept(fabric, take routes.columns, ranks)
-    else panic("the tables failed their final check")
+  accepted =
+    acceptance.accept(fabric, columns, ranks) else panic("the tables failed their final check")
 
   io.print_error("lanes: {accepted.lane_count} of {available} used, with no cycle in any")
   accepted

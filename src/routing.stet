@@ -9,9 +9,6 @@ import ./descent { Descent, Place, Tiling, tile_width }
 import ./fabric { Fabric, SwitchId }
 import ./tables { Column }
 
-// `load` counts, for each channel, the ordered pairs of hosts whose route crosses it.
-pub data Routes { columns: List<Column>, load: List<Int> }
-
 // What can be worked out ahead for the routes to one switch's hosts.
 pub data Survey {
   descent: Descent,
@@ -195,17 +192,4 @@ fn follow_cells(
     passing[targets[cell / tile_width]] += routes
     exits[order[place]] = u8(key & exit_mask)
   }
-}
-
-pub fn balance(fabric: Fabric) -> Routes {
-  residents = fabric.residents()
-  host_counts = residents.map(hosts => u32(hosts.size))
-  var balancer = Balancer(fabric), columns = List.filled(fabric.hosts.size, Column {})
-  for home, hosts in residents {
-    if hosts.is_empty() { continue }
-    survey = Survey(fabric, host_counts, SwitchId(home))
-    for i, column in take balancer.route(fabric, survey) { columns[hosts[i]] = column }
-  }
-
-  Routes { columns, load: balancer.load() }
 }

@@ -1,5 +1,12 @@
 import ./plain/routing as plain
+import ./planning
 import ./samples
+
+fn balance(fabric: Fabric) -> plain.Routes {
+  var plan = planning.plan(fabric, 256)
+  for edit column in plan.columns { column.lanes = [] }
+  plain.Routes { columns: plan.columns, load: plan.load }
+}
 
 // Returns the fewest hops from each switch to `home`, by relaxing every channel again and again.
 fn plain_distances(fabric: Fabric, home: Int) -> List<Int?> {

@@ -1,8 +1,7 @@
 // Clusters for the tests, and a plain way to follow a route.
 import random
 import ./fabric { Cable, End, Fabric, Host, Port, SwitchId }
-import ./lanes
-import ./routing
+import ./planning
 import ./tables { Column, no_channel }
 
 // Builds a fabric from the switch of each host and the switches at the ends of each cable.
@@ -85,10 +84,10 @@ pub fn follow(fabric: Fabric, column: Column, start: Int) -> List<Int> {
 }
 
 // A fabric with its finished tables.
-pub data Plan { fabric: Fabric, columns: List<Column>, lane_count: Size }
+pub data Plan { fabric: Fabric, columns: List<Column>, lane_count: Size, ranks: List<List<Int>> }
 
 pub fn plan_for(fabric: Fabric) -> Plan {
-  var columns = routing.balance(fabric).columns
-  lane_count = lanes.assign(fabric, edit columns, 256).size
-  Plan { fabric, columns, lane_count }
+  plan = planning.plan(fabric, 256)
+  :suffice(ranks) = plan.lanes else panic("a sample fits in 256 lanes")
+  Plan { fabric, columns: plan.columns, lane_count: ranks.size, ranks }
 }

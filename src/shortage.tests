@@ -1,5 +1,4 @@
-import ./lanes
-import ./routing
+import ./planning
 import ./samples
 
 // Reads the explanation as an operator would, and follows each route that it names.
@@ -34,13 +33,10 @@ fn confirm(fabric: Fabric, columns: [Column], refused: Route, available: LaneCou
 
 // Returns false if the lanes suffice.
 fn is_explained(fabric: Fabric, available: LaneCount) -> Bool {
-  var columns = routing.balance(fabric).columns
-  _ = lanes.assign(fabric, edit columns, available) catch refused {
-    confirm(fabric, columns, refused, available)
-    return true
-  }
-
-  false
+  plan = planning.plan(fabric, available)
+  :fall_short(refused) = plan.lanes else return false
+  confirm(fabric, plan.columns, refused, available)
+  true
 }
 
 test "each wait is on a route in that lane, and the waits form a circle" (seed: Int) {
