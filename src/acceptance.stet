@@ -14,8 +14,8 @@ import ./promises {
 import ./tables { Column, Lane, no_channel }
 
 pub type Accepted {
-  pub readonly fabric: Fabric,
-  pub readonly columns: List<Column>,
+  pub readonly fabric: read Fabric,
+  pub readonly columns: [Column],
   pub readonly lane_count: Size,
 }
   // The tables connect every pair of hosts that working cables join.
@@ -26,11 +26,9 @@ pub type Accepted {
   claim stays_within(@fabric, @columns, @lane_count)
 
 // `ranks` has a list for each lane, with a rank for each channel.
-pub fn accept(take fabric: Fabric, take columns: List<Column>, ranks: [List<Int>]) -> Accepted? {
+pub fn accept(fabric: Fabric, columns: [Column], ranks: [List<Int>]) -> Accepted? {
   claim if result is some(accepted) {
-    accepted.fabric == old fabric
-      and accepted.columns == old columns
-      and accepted.lane_count == ranks.size
+    accepted.fabric == fabric and accepted.columns == columns and accepted.lane_count == ranks.size
   }
 
   island = fabric.islands()

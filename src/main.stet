@@ -1,7 +1,10 @@
 // The command itself. It alone reads and writes, and the other modules only compute.
 import cli
+import cores
+import file_changes
 import io
 import system
+import tasks
 import ./acceptance { Accepted }
 import ./fabric { Fabric }
 import ./lanes { LaneCount }
@@ -11,11 +14,16 @@ import ./promises
 import ./report
 import ./shortage
 import ./simulation { Positive, Settings }
+import ./tables { Column }
 import ./traffic
 import ./wiring { Wiring }
 
 // No tables are ever written that leave a reachable pair unconnected, or that have a cycle.
 claim before printing.write(fabric, columns, _) {
+  promises.connects_reachable_pairs(fabric, columns) and promises.has_no_cycle(fabric, columns)
+}
+
+claim before printing.save(fabric, columns, _) {
   promises.connects_reachable_pairs(fabric, columns) and promises.has_no_cycle(fabric, columns)
 }
 
@@ -58,52 +66,82 @@ fn refuse_to_overwrite(source: Path?, out: Path?) {
   if is_same { fail Failure.bad_input("--out would overwrite the wiring") }
 }
 
-fn build_tables(fabric: Fabric, available: LaneCount) -> Accepted {
-  claim if succeeds { result.fabric == fabric and result.lane_count <= available }
+// Tables that haven't been through the final check yet.
+type Draft { fabric: read Fabric, columns: List<Column>, ranks: List<List<Int>> }
 
-  Plan { columns, load, lanes } = planning.plan(fabric, available)
+fn draft_tables(fabric: Fabric, available: LaneCount) -> Draft {
+  claim if succeeds { result.fabric == fabric and result.ranks.size <= available }
+
+  Plan { columns, load, lanes } = take planning.plan(fabric, available)
   io.print_error(report.describe_load(load))
-
-  ranks = match take lanes {
-    :suffice(ranks) => ranks
+  match take lanes {
+    :suffice(ranks) => {
+      if ranks.size > available { panic("no bank has a lane past the last") }
+      Draft { fabric, columns, ranks }
+    }
     :fall_short(refused) => {
       io.print_error(shortage.explain(fabric, columns, refused, available))
       fail Failure.too_few_lanes("these routes don't fit in {available.with_noun("lane")}")
     }
   }
-
-  accepted =
-    acceptance.accept(fabric, columns, ranks) else panic("the tables failed their final check")
-
-  io.print_error("lanes: {accepted.lane_count} of {available} used, with no cycle in any")
-  accepted
 }
 
-fn simulate_traffic(accepted: Accepted, options: Options) {
-  fabric = accepted.fabric
-  packets = traffic.uniform(fabric, options.packets, options.seed)
-  sent = packets.sum(receivers => receivers.size)
-  settings = Settings {
-    flits: options.flits,
-    depth: options.buffer,
-    lane_count: accepted.lane_count,
-  }
+fn Draft.accept(self) -> Accepted {
+  acceptance.accept(@fabric, @columns, @ranks) else panic("the tables failed their final check")
+}
 
-  outcome = simulation.run(fabric, accepted.columns, packets, settings)
-  io.print_error("simulation: {report.describe_outcome(fabric, sent, outcome)}")
-  if outcome.delivered != sent { panic("accepted tables can't freeze") }
+// Returns the rest of the report, which is only true once the tables have been accepted too.
+fn Draft.simulate(self, options: Options) -> Text {
+  receivers = traffic.uniform(@fabric, options.packets, options.seed)
+  sent = receivers.sum(packets => packets.size)
+  settings = Settings { flits: options.flits, depth: options.buffer, lane_count: @ranks.size }
+  outcome = simulation.run(@fabric, @columns, receivers, settings)
+  if outcome.delivered != sent { panic("tables with no cycle can't freeze") }
 
+  var text = "lanes: {@ranks.size} of {options.lanes} used, with no cycle in any\n"
+  text.add("simulation: {report.describe_outcome(@fabric, sent, outcome)}")
   if options.compare {
-    unsafe =
-      simulation.run(fabric, accepted.columns, packets, Settings { ..settings, lane_count: none })
-    io.print_error("without lanes: {report.describe_outcome(fabric, sent, unsafe)}")
+    unsafe = simulation.run(@fabric, @columns, receivers, Settings { ..settings, lane_count: none })
+    text.add("\nwithout lanes: {report.describe_outcome(@fabric, sent, unsafe)}")
   }
+
+  text
 }
 
-fn write_tables(accepted: Accepted, out: Path?) {
-  io.save_or_print(out, add => printing.write(accepted.fabric, accepted.columns, add)) catch e {
-    fail Failure.write_failed("couldn't write the tables: {e}")
+// A failure is returned, so that it doesn't cancel the simulation and cut the report short.
+fn write_and_sync(accepted: Accepted, edit file: file_changes.Writer) -> io.Error? {
+  printing.save(accepted.fabric, accepted.columns, edit file) catch e { return e }
+  file.sync() catch e { return e }
+  none
+}
+
+// The simulation takes about as long as checking, writing and syncing the tables, so it runs beside
+// them. The new file only replaces the old one after both. Returns false, having done nothing, if
+// no file can be begun there, as for a pipe.
+fn save_while_simulating(draft: Draft, options: Options, out: Path) -> Bool {
+  var has_begun = false
+  file_changes.save_by_writer(out, (edit file) => {
+    has_begun = true
+    (failure, ending) = tasks.all(
+      () => write_and_sync(draft.accept(), edit file),
+      () => cores.compute(() => draft.simulate(options))
+        else panic("nothing cancels the simulation"),
+    )
+
+    io.print_error(ending)
+    if failure is some(e) { fail e }
+  }) catch e {
+    if has_begun { fail e }
   }
+
+  has_begun
+}
+
+// What's printed can't be taken back, so here the simulation comes first.
+fn simulate_and_print(draft: Draft, options: Options, out: Path?) {
+  accepted = draft.accept()
+  io.print_error(draft.simulate(options))
+  io.save_or_print(out, add => printing.write(accepted.fabric, accepted.columns, add))
 }
 
 fn run(options: Options) {
@@ -113,9 +151,13 @@ fn run(options: Options) {
   refuse_to_overwrite(source, out)
   io.print_error(report.describe_wiring(cluster))
 
-  accepted = build_tables(cluster.fabric, options.lanes)
-  simulate_traffic(accepted, options)
-  write_tables(accepted, out)
+  draft = draft_tables(cluster.fabric, options.lanes)
+  {
+    if out is some(path) and save_while_simulating(draft, options, path) { return }
+    simulate_and_print(draft, options, out)
+  } catch e {
+    fail Failure.write_failed("couldn't write the tables: {e}")
+  }
 }
 
 fn report_error(exit_code: u8, message: Str) -> u8 {

@@ -1,4 +1,5 @@
 // Prints the tables. They can run to gigabytes, so a line is put together from ready-made pieces.
+import file_changes
 import io
 import ./fabric { Fabric }
 import ./tables { Column }
@@ -163,4 +164,17 @@ pub fn write(fabric: Fabric, columns: [Column], add: fn([u8]) fails io.Error) {
     printer.print(switch, edit page)
     add(page.text[..page.size])
   }
+}
+
+// The same for a file, with one core printing while another writes.
+pub fn save(fabric: Fabric, columns: [Column], edit file: file_changes.Writer) {
+  var printer = Printer(fabric, columns), pages = List.filled(8, Page {})
+  _ = pages.pipeline(
+    fabric.switches.size,
+    (switch, edit page) => {
+      printer.print(switch, edit page)
+      true
+    },
+    (_, edit page) => file.add(page.text[..page.size]),
+  )
 }
