@@ -1,52 +1,55 @@
 // Who may use each lane's buffer. A packet takes a buffer before its first flit enters, and gives
 // it back when its last has left, which is what keeps packets apart.
 
-pub type BufferId = Int
+pub type BufferId = u32
 
 // Names a packet that waits for a buffer. It's never 0.
 pub type StageId = u32
 
-// The low bit of a buffer's state is set while it's held. The rest is the last of the rivals that
-// wait for it, or 0. They're linked in a ring, so the last one leads to the first.
-pub type Buffers { states: List<u32>, next_rival: List<StageId> = [] }
+// A buffer's state has these flags, and above them the last of the rivals that wait for it, or 0.
+const held: u32 = 1
+const just_taken: u32 = 2
+const flag_bits = 2
+
+// A buffer's rivals are linked in a ring, so the last one leads to the first. Entry 0 of
+// `next_rival` is scratch space, which lets an empty ring be handled like any other, with no
+// branch.
+pub type Buffers { states: List<u32>, next_rival: List<StageId> = [0] }
 
 pub fn Buffers.new(size: Size) -> Buffers { Buffers { states: List.filled(size, u32(0)) } }
 
-pub fn Buffers.size(self) -> Size { @states.size }
+pub inline fn Buffers.prefetch(self, id: BufferId) { @states.prefetch(id) }
 
 // Takes the buffer if it's free. Otherwise it returns false, and the stage joins the rivals.
 pub inline fn Buffers.take_or_wait(edit self, id: BufferId, stage: StageId) -> Bool {
   state = @states[id]
-  if state & 1 == 0 {
-    @states[id] = state | 1
+  if state & held == 0 {
+    @states[id] = state | held | just_taken
     return true
   }
 
   if stage >= @next_rival.size { @next_rival.grow_to(stage + 1, 0) }
-  last = state >> 1
-  if last == 0 {
-    @next_rival[stage] = stage
-  } else {
-    @next_rival[stage] = @next_rival[last]
-    @next_rival[last] = stage
-  }
-
-  @states[id] = (stage << 1) | 1
+  last = state >> flag_bits
+  @next_rival[0] = stage
+  @next_rival[stage] = @next_rival[last]
+  @next_rival[last] = stage
+  @states[id] = (stage << flag_bits) | (state & (held | just_taken))
   false
 }
 
+// Whether the buffer has been taken since it was last settled or released.
+pub inline fn Buffers.is_just_taken(self, id: BufferId) -> Bool { @states[id] & just_taken != 0 }
+
+pub inline fn Buffers.settle(edit self, id: BufferId) { @states[id] &= ~just_taken }
+
 // Frees the buffer, and returns the rival that has waited longest, which is to try again.
 pub inline fn Buffers.release(edit self, id: BufferId) -> StageId? {
-  require @states[id] & 1 == 1
+  require @states[id] & held != 0
 
-  last = @states[id] >> 1
-  if last == 0 {
-    @states[id] = 0
-    return none
-  }
-
+  last = @states[id] >> flag_bits
+  @next_rival[0] = 0
   first = @next_rival[last]
   @next_rival[last] = @next_rival[first]
-  @states[id] = if first == last { 0 } else { last << 1 }
-  first
+  @states[id] = if first == last { 0 } else { last << flag_bits }
+  if first == 0 { none } else { first }
 }

@@ -4,7 +4,6 @@ import cores
 import file_changes
 import io
 import system
-import tasks
 import ./acceptance { Accepted }
 import ./fabric { Fabric }
 import ./lanes { LaneCount }
@@ -108,6 +107,9 @@ fn Draft.simulate(self, options: Options) -> Text {
   text
 }
 
+type Part = write | simulate
+type Saving { file: file_changes.Writer, failure: io.Error? = none, ending: Text = "" }
+
 // A failure is returned, so that it doesn't cancel the simulation and cut the report short.
 fn write_and_sync(accepted: Accepted, edit file: file_changes.Writer) -> io.Error? {
   printing.save(accepted.fabric, accepted.columns, edit file) catch e { return e }
@@ -122,14 +124,23 @@ fn save_while_simulating(draft: Draft, options: Options, out: Path) -> Bool {
   var has_begun = false
   file_changes.save_by_writer(out, (edit file) => {
     has_begun = true
-    (failure, ending) = tasks.all(
-      () => write_and_sync(draft.accept(), edit file),
-      () => cores.compute(() => draft.simulate(options))
-        else panic("nothing cancels the simulation"),
+    var saving = cores.fold(
+      Part.all,
+      :in_order,
+      Saving { file: file.take() },
+      part => if part is :simulate { some(draft.simulate(options)) } else { none },
+      (edit saving, take ending) => {
+        if ending is some(text) {
+          saving.ending = text
+        } else {
+          saving.failure = write_and_sync(draft.accept(), edit saving.file)
+        }
+      },
     )
 
-    io.print_error(ending)
-    if failure is some(e) { fail e }
+    file = take saving.file
+    io.print_error(saving.ending)
+    if saving.failure is some(e) { fail e }
   }) catch e {
     if has_begun { fail e }
   }
@@ -165,6 +176,7 @@ fn report_error(exit_code: u8, message: Str) -> u8 {
 }
 
 fn main() -> u8 {
+  cores.use_huge_pages()
   options = cli.read<Options>(program) catch e { return cli.report(e) }
   run(options) catch failure {
     return match failure {
