@@ -10,16 +10,20 @@
 // The long searches are those that find a cycle, and they keep meeting in the same few places. So
 // where one meets becomes a *landmark*, and each node keeps track of the landmarks that it leads to
 // and that lead to it. After that, a cycle through a landmark is found with no search at all.
+import hint
 import ./fabric { ChannelId, Fabric }
 
 pub data Edge { tail: ChannelId, head: ChannelId }
 
 // A node's possible neighbors in one direction are `Fan.members` from `first` on, and it has a bit
-// for each in the words from `word` on. `bit` is its own, among those of its neighbors' neighbors.
-type Row { word: u32, first: u32, bit: u32 }
+// for each in the bytes from `byte` on.
+type Row { byte: u32, first: u32 }
 
-// The last row only marks where the words end.
-type Fan { rows: List<Row>, members: List<ChannelId> }
+type Fan {
+  rows: List<Row>,  // The last only marks where the bytes end.
+  members: List<ChannelId>,
+  bits: List<u32>,  // which bit stands for each node, in its neighbors' rows
+}
 
 // The edges that a fabric's graphs may have.
 pub type Shape { forward: Fan, backward: Fan }
@@ -27,19 +31,20 @@ pub type Shape { forward: Fan, backward: Fan }
 // An edge joins two channels if the `near` end of one is the `far` end of the other. A switch has
 // as many channels in as out, so the same bounds suit both directions.
 fn Fan.new(fabric: Fabric, near: [u32], far: [u32]) -> Fan {
-  var members = List.filled(near.size, ChannelId(0))
-  var counts = List.filled(fabric.switches.size, u32(0))
-  var rows = List<Row>(), word: u32 = 0
+  var fan = Fan { rows: [], members: List.filled(near.size, ChannelId(0)), bits: [] }
+  var counts = List.filled(fabric.switches.size, u32(0)), byte: u32 = 0
   for id, switch in near {
-    members[fabric.first_channel[switch] + counts[switch]] = ChannelId(id)
-    first = fabric.first_channel[far[id]]
-    rows.push(Row { word, first, bit: counts[switch] })
+    fan.members[fabric.first_channel[switch] + counts[switch]] = ChannelId(id)
+    fan.bits.push(counts[switch])
     counts[switch] += 1
-    word += (fabric.first_channel[far[id] + 1] - first).ceil_div(32)
+
+    first = fabric.first_channel[far[id]]
+    fan.rows.push(Row { byte, first })
+    byte += (fabric.first_channel[far[id] + 1] - first).ceil_div(8)
   }
 
-  rows.push(Row { word, first: 0, bit: 0 })
-  Fan { rows, members }
+  fan.rows.push(Row { byte, first: 0 })
+  fan
 }
 
 pub fn Shape.new(fabric: Fabric) -> Shape {
@@ -50,113 +55,151 @@ pub fn Shape.new(fabric: Fabric) -> Shape {
   }
 }
 
-inline fn Fan.each_neighbor(self, edges: [u32], node: ChannelId, visit: fn(ChannelId)) {
-  var first: Int = @rows[node].first
-  for word in @rows[node].word..@rows[Int(node) + 1].word {
-    var bits = edges[word]
-    while bits != 0 {
-      visit(@members[first + bits.trailing_zeros()])
-      bits &= bits - 1
+fn list_set_bits() -> [[u8; 8]; 256] {
+  var table = [[u8(0); 8]; 256]
+  for byte in 0..256 {
+    var count = 0
+    for bit in 0..8 {
+      if (byte >> bit) & 1 == 0 { continue }
+      table[byte][count] = u8(bit)
+      count += 1
     }
-
-    first += 32
   }
+
+  table
 }
 
-// The edges, the landmarks and the search in one direction.
+// For each byte, the positions of its set bits.
+const set_bits = list_set_bits()
+
+// The edges, the landmarks and the search in one direction. Searches and floods go a level at a
+// time, first listing all the level's edges and then sifting them, since neither takes a branch.
 type Side {
-  edges: List<u32>,
+  edges: List<u8>,
   behind: List<u64>,  // for each node, a bit for each landmark that leads to it in this direction
-  queue: List<ChannelId> = [],
-  done: Size = 0,    // how much of the queue has been expanded
-  limit: Int = 0,    // the highest rank to visit
-  ceiling: Int = 0,  // the lowest rank that was seen above the limit
+  queue: List<ChannelId> = [0],
+  size: Size = 0,         // how much of the queue is in use
+  done: Size = 0,         // how much of it has been expanded
+  found: List<u32> = [],  // positions in `Fan.members`
+  limit: Int = 0,         // the highest rank to visit
+  ceiling: Int = 0,       // the lowest rank that was seen above the limit
 }
 
 fn Side.new(fan: Fan) -> Side {
   size = fan.members.size
-  Side { edges: List.filled(fan.rows[size].word, u32(0)), behind: List.filled(size, u64(0)) }
+  Side { edges: List.filled(fan.rows[size].byte, u8(0)), behind: List.filled(size, u64(0)) }
 }
 
 // Adds the edge if it's missing, and otherwise removes it.
 inline fn Side.flip(edit self, fan: Fan, from: ChannelId, to: ChannelId) {
-  bit = fan.rows[to].bit
-  @edges[Int(fan.rows[from].word) + bit / 32] ^= u32(1) << (bit % 32)
+  bit = fan.bits[to]
+  @edges[Int(fan.rows[from].byte) + bit / 8] ^= u8(1) << (bit % 8)
 }
+
+// Lists in `found` the neighbors of the rest of the queue, and makes room in the queue for them.
+// Returns how many there are.
+inline fn Side.find_neighbors(edit self, fan: Fan) -> Size {
+  var count: Size = 0
+  for node in @queue[@done..@size] {
+    var first = fan.rows[node].first
+    for bits in @edges[fan.rows[node].byte..fan.rows[Int(node) + 1].byte] {
+      if @found.size < count + 8 { @found.grow_to(2 * count + 64, 0) }
+
+      // Only the slots past the set bits can wrap, and they aren't counted.
+      edit slots = @found[count..count + 8]
+      for k in 0..8 { slots[k] = first +% u32(set_bits[bits][k]) }
+      count += bits.count_ones()
+      first = first +% 8
+    }
+  }
+
+  @done = @size
+  if @queue.size < @size + count { @queue.grow_to(2 * (@size + count), 0) }
+  count
+}
+
+inline fn Side.is_finished(self) -> Bool { @done == @size }
 
 // Notes that these landmarks lead to a node, and so to all that it leads to.
 inline fn Side.spread(edit self, fan: Fan, start: ChannelId, landmarks: u64) {
   if landmarks & ~@behind[start] != 0 { @flood(fan, start, landmarks) }
 }
 
-fn Side.flood(edit self, fan: Fan, start: ChannelId, landmarks: u64) {
-  edit behind = @behind[..]
-  edit queue = @queue
-  behind[start] |= landmarks
-  queue.clear()
-  queue.push(start)
-  var done: Size = 0
-  while done < queue.size {
-    fan.each_neighbor(@edges, queue[done], node => {
-      if landmarks & ~behind[node] != 0 {
-        behind[node] |= landmarks
-        queue.push(node)
-      }
-    })
+simd fn Side.flood(edit self, fan: Fan, start: ChannelId, landmarks: u64) {
+  hint.no_inline()
+  @behind[start] |= landmarks
+  (@queue[0], @size, @done) = (start, 1, 0)
+  while not @is_finished() {
+    count = @find_neighbors(fan)
+    edit behind = @behind[..]
+    edit queue = @queue[..]
+    var size: Size = 0
+    for position in @found[..count] {
+      node = fan.members[position]
+      queue[size] = node
+      size += Int(landmarks & ~behind[node] != 0)
+      behind[node] |= landmarks
+    }
 
-    done += 1
+    (@size, @done) = (size, 0)
   }
 }
 
-// The backward search sees every rank negated, by a `sign` of -1, so that the same code does both.
-// `seen` has the sign of the search that has reached each node, or 0.
+// The backward search sees every rank inverted, by a `sign` of -1, so that the same code does both.
+// `seen` has a mark for the search that has reached each node, or 0.
+inline fn mark_of(sign: Int) -> u8 {
+  if sign > 0 { 1 } else { 2 }
+}
+
+inline fn signed(rank: Int, sign: Int) -> Int {
+  if sign > 0 { rank } else { ~rank }
+}
+
 inline fn Side.start(
   edit self,
-  edit seen: [i8],
-  sign: i8,
+  edit seen: [u8],
+  sign: Int,
   node: ChannelId,
   limit: Int,
   ceiling: Int,
 ) {
-  @queue.clear()
-  @queue.push(node)
-  (@done, @limit, @ceiling) = (0, limit, ceiling)
-  seen[node] = sign
+  (@queue[0], @size, @done, @limit, @ceiling) = (node, 1, 0, limit, ceiling)
+  seen[node] = mark_of(sign)
 }
 
-inline fn Side.is_finished(self) -> Bool { @done == @queue.size }
-
-// Follows the edges of the next node in the queue. Returns a node that the other search has seen.
-inline fn Side.expand(edit self, fan: Fan, ranks: [Int], edit seen: [i8], sign: i8) -> ChannelId? {
-  var meeting: ChannelId? = none
-  from = @queue[@done]
-  @done += 1
-  edit queue = @queue
-  var ceiling = @ceiling
+// Takes the search one level on. Returns a node that the other search has seen.
+inline fn Side.expand(edit self, fan: Fan, ranks: [Int], edit seen: [u8], sign: Int) -> ChannelId? {
+  count = @find_neighbors(fan)
+  edit queue = @queue[..]
+  var size = @size, ceiling = @ceiling
   limit = @limit
-  fan.each_neighbor(@edges, from, node => {
-    rank = ranks[node] * sign
-    if rank > limit {
-      ceiling = min(ceiling, rank)
-    } else if seen[node] == 0 {
-      seen[node] = sign
-      queue.push(node)
-    } else if seen[node] != sign {
-      meeting = node
+  for position in @found[..count] {
+    node = fan.members[position]
+    if seen[node] == mark_of(-sign) {
+      @size = size
+      return node
     }
-  })
 
-  @ceiling = ceiling
-  meeting
+    rank = signed(ranks[node], sign)
+    is_within = Int(rank <= limit)
+    ceiling = min(ceiling, (rank & (is_within - 1)) | (-is_within & Int.max_value()))
+    queue[size] = node
+    size += is_within & Int(seen[node] == 0)
+    seen[node] = mark_of(sign) * u8(is_within)
+  }
+
+  (@size, @ceiling) = (size, ceiling)
+  none
 }
 
 // Gives the nodes of a finished search new ranks between its limit and its ceiling, in the order
 // that they had. Returns false, and changes no rank, if there's no room.
-inline fn Side.move_past_limit(edit self, edit ranks: [Int], sign: i8, spacing: Int) -> Bool {
-  gap = min(spacing, (@ceiling - @limit) / (@queue.size + 1))
+inline fn Side.move_past_limit(edit self, edit ranks: [Int], sign: Int, spacing: Int) -> Bool {
+  edit nodes = @queue[..@size]
+  gap = min(spacing, (@ceiling - @limit) / (nodes.size + 1))
   if gap == 0 { return false }
-  if @queue.size > 1 { @queue.sort_by_int(node => ranks[node] * sign) }
-  for place, node in @queue { ranks[node] = (@limit + (place + 1) * gap) * sign }
+  if nodes.size > 1 { nodes.sort_by_int(node => signed(ranks[node], sign)) }
+  for place, node in nodes { ranks[node] = signed(@limit + (place + 1) * gap, sign) }
   true
 }
 
@@ -166,7 +209,7 @@ pub data Tuning { span: Int = 1 << 60, long_search: Size = 100 }
 
 pub type Graph {
   pub readonly ranks: List<Int>,
-  seen: List<i8>,
+  seen: List<u8>,
   forward: Side,
   backward: Side,
   landmarks: Size = 0,
@@ -180,7 +223,7 @@ pub fn Graph.new(shape: Shape, tuning: Tuning = Tuning {}) -> Graph {
   if spacing <= size { panic("the span has room for every node between any two") }
   Graph {
     ranks: List.filled_by(size, node => node * spacing),
-    seen: List.filled(size, i8(0)),
+    seen: List.filled(size, u8(0)),
     forward: Side(shape.forward),
     backward: Side(shape.backward),
     spacing,
@@ -241,24 +284,25 @@ fn Graph.consider_landmark(edit self, shape: Shape, meeting: ChannelId) {
 
 // Changes the ranks so that the edge climbs, or else returns a node on the cycle that it closes.
 simd fn Graph.reorder(edit self, shape: Shape, edge: Edge) -> ChannelId? {
+  hint.no_inline()
   Edge { tail, head } = edge
   if tail == head { return tail }
   edit ranks = @ranks[..]
   edit seen = @seen[..]
   while ranks[tail] >= ranks[head] {
     @forward.start(edit seen, 1, head, ranks[tail], 2 * @tuning.span)
-    @backward.start(edit seen, -1, tail, -ranks[head], 2 * @tuning.span)
+    @backward.start(edit seen, -1, tail, ~ranks[head], 2 * @tuning.span)
     var meeting: ChannelId? = none
     while meeting is none and not @forward.is_finished() and not @backward.is_finished() {
-      meeting = if @forward.done <= @backward.done {
+      meeting = if @forward.size <= @backward.size {
         @forward.expand(shape.forward, ranks, edit seen, 1)
       } else {
         @backward.expand(shape.backward, ranks, edit seen, -1)
       }
     }
 
-    for node in @forward.queue { seen[node] = 0 }
-    for node in @backward.queue { seen[node] = 0 }
+    for node in @forward.queue[..@forward.size] { seen[node] = 0 }
+    for node in @backward.queue[..@backward.size] { seen[node] = 0 }
     if meeting is not none { return meeting }
 
     has_moved = if @forward.is_finished() {

@@ -19,8 +19,18 @@ pub data Descent {
 }
 
 pub fn Descent.new(fabric: Fabric, home: SwitchId) -> Descent {
+  // With few channels on a switch, which of them reach a new one is too hard to predict for a
+  // branch.
+  if fabric.channels.size < 12 * fabric.switches.size {
+    search(fabric, home, is_sparse: true)
+  } else {
+    search(fabric, home, is_sparse: false)
+  }
+}
+
+inline fn search(fabric: Fabric, home: SwitchId, is_sparse: Bool) -> Descent {
   switches = fabric.switches.size
-  var order = List.filled(switches, home), places = List.filled(switches, unreached)
+  var order = List.filled(switches + 1, home), places = List.filled(switches, unreached)
   var first_step = List.filled(switches + 1, u32(0)), level_ends: List<Place> = [1]
 
   // Only one direction of a cable can be a step. Each is stored before it's known to be one.
@@ -36,7 +46,11 @@ pub fn Descent.new(fabric: Fabric, home: SwitchId) -> Descent {
         to = places[switch_ahead]
         steps[step_count] = Step { channel: ChannelId(first + i), to }
         step_count += Int(to < level_start)
-        if to == unreached {
+        if is_sparse {
+          places[switch_ahead] = min(to, Place(reached))
+          order[reached] = switch_ahead
+          reached += Int(to == unreached)
+        } else if to == unreached {
           places[switch_ahead] = Place(reached)
           order[reached] = switch_ahead
           reached += 1

@@ -9,30 +9,52 @@
 // the rest go to the graphs. A bank depends on nothing but the routes that the one before passes
 // on.
 import hint
+import masks
 import ./acyclic { Edge, Graph, Shape }
 import ./fabric { ChannelId, Fabric, SwitchId }
-import ./tables { Column, Lane, no_channel }
+import ./tables { Column, Lane }
 
 pub type LaneCount = Int where 1 <= it <= 256, "must be from 1 to 256"
 
 // `destination` is the position of a host.
 pub data Route { source: SwitchId, destination: Size }
 
-// The turn from this channel into channel c has the id `turn_offset + c`.
-pub data Hop { to: SwitchId, turn_offset: Int }
+// Where a channel leads, and its position among the channels that lead there.
+data Hop { to: SwitchId, entry: u32 }
 
 // What all the banks share.
-pub data Layout { hops: List<Hop>, turn_count: Size, shape: Shape, is_source: List<Bool> }
+pub type Layout {
+  hops: List<Hop>,
+  // Where each switch's turns begin. There's a row of them for each exit, with one for each entry,
+  // so that those on the way to one destination are close together.
+  first_turn: List<Int>,
+  degrees: List<u32>,
+  turn_count: Size,
+  shape: Shape,
+  is_source: List<Bool>,
+}
 
 pub fn Layout.new(fabric: Fabric) -> Layout {
-  var hops = List<Hop>(), turn_count = 0
+  var hops = List<Hop>(), degrees = List.filled(fabric.switches.size, u32(0))
   for to in fabric.far_ends {
-    first: Int = fabric.first_channel[to]
-    hops.push(Hop { to, turn_offset: turn_count - first })
-    turn_count += fabric.first_channel[to + 1] - first
+    hops.push(Hop { to, entry: degrees[to] })
+    degrees[to] += 1
   }
 
-  Layout { hops, turn_count, shape: Shape(fabric), is_source: fabric.has_hosts() }
+  var first_turn = List<Int>(), turn_count: Size = 0
+  for degree in degrees {
+    first_turn.push(turn_count)
+    turn_count += Int(degree) * degree
+  }
+
+  Layout {
+    hops,
+    first_turn,
+    degrees,
+    turn_count,
+    shape: Shape(fabric),
+    is_source: fabric.has_hosts(),
+  }
 }
 
 pub const bank_size = 4
@@ -47,7 +69,10 @@ const barred: Status = 0x10
 // The first lane that doesn't bar a route, counting within the bank, or `bank_size` if they all do.
 inline fn first_open(status: Status) -> u8 {
   open = ~status >> 4
-  u8(Int(open & 1 == 0)) + u8(Int(open & 3 == 0)) + u8(Int(open & 7 == 0)) + u8(Int(open == 0))
+  min(
+    bank_size,
+    u8(Int(open & 1 == 0)) + u8(Int(open & 3 == 0)) + u8(Int(open & 7 == 0)) + u8(Int(open == 0)),
+  )
 }
 
 // Whether that lane lacks any of its turns.
@@ -56,47 +81,62 @@ inline fn needs_graph(status: Status) -> Bool {
   status & open & (0 -% open) != 0
 }
 
-// A turn that a lane lacks, and its position on the route.
-type Gap { id: Size, place: Size }
-
 pub type Bank {
   first_lane: Lane,
   is_last: Bool,
+  absent: Status,       // bars the lanes past the last one
   graphs: List<Graph>,  // for the lanes that have been tried
   turns: List<Status>,
-  // The rest is for the current destination. `routes` has the status of each switch's route.
+  // For each switch, on the way to the current destination.
+  hops: List<Hop>,
+  rows: List<Int>,  // where the turns into its exit begin
   routes: List<Status>,
   is_undecided: List<u8>,
-  walked: List<SwitchId> = [],
-  gaps: List<Gap> = [],
+  // Scratch space.
+  walked: List<SwitchId>,
+  gaps: List<u32>,
   edges: List<Edge> = [],
-  absent: Status,  // bars the lanes past the last one
 }
 
 pub fn Bank.new(layout: Layout, first_lane: Lane, available: LaneCount) -> Bank {
   require first_lane < available
 
-  size = min(available - first_lane, bank_size)
+  (size, switches) = (min(available - first_lane, bank_size), layout.is_source.size)
   Bank {
     first_lane,
     is_last: first_lane + size == available,
+    absent: u8.wrap(0xf0 << size),
     graphs: [Graph(layout.shape)],
     turns: List.filled(layout.turn_count, Status(0x0f)),
-    routes: List.filled(layout.is_source.size, Status(0)),
-    is_undecided: List.filled(layout.is_source.size, u8(0)),
-    absent: u8.wrap(0xf0 << size),
+    hops: List.filled(switches, Hop { to: 0, entry: 0 }),
+    rows: List.filled(switches, 0),
+    routes: List.filled(switches, Status(0)),
+    is_undecided: List.filled(switches.round_up(64), u8(0)),
+    walked: List.filled(switches, SwitchId(0)),
+    gaps: List.filled(switches, u32(0)),
   }
 }
 
 // Finds the status of every route. `far` has the switches whose routes have a turn, nearest first.
-fn sweep(hops: [Hop], turns: [Status], next: [ChannelId], far: [SwitchId], edit routes: [Status]) {
-  require routes.size == next.size
-
+simd fn Bank.sweep(edit self, fabric: Fabric, layout: Layout, next: [ChannelId], far: [SwitchId]) {
   hint.no_inline()
+  edit rows = @rows[..next.size]
+  edit hops = @hops[..next.size]
+  edit routes = @routes[..next.size]
+  (first_channel, first_turn, degrees) =
+    (fabric.first_channel[..next.size], layout.first_turn[..next.size], layout.degrees[..next.size])
 
+  // This only wraps for a switch with no exit, whose row isn't used.
+  for switch, channel in next {
+    rows[switch] =
+      first_turn[switch] +% Int.wrap(u64(channel -% first_channel[switch]) * u64(degrees[switch]))
+  }
+
+  routes.fill(@absent)
   for switch in far {
-    hop = hops[next[switch]]
-    routes[switch] = routes[hop.to] | turns[hop.turn_offset + next[hop.to]]
+    hop = layout.hops[next[switch]]
+    hops[switch] = hop
+    routes[switch] = routes[hop.to] | @turns[rows[hop.to] + hop.entry]
   }
 }
 
@@ -117,53 +157,53 @@ simd fn Bank.decide_by_status(edit self, is_source: [Bool], edit lanes: [Lane]) 
   }
 }
 
-// Adds all the turns of the route from `source` to a lane, or else bars it from there.
-inline fn Bank.admit(
-  edit self,
-  layout: Layout,
-  next: [ChannelId],
-  source: SwitchId,
-  lane: u8,
-) -> Bool {
+// Adds all the turns of the route from `source` to a lane, or else bars it from there. Either
+// way, `routes` then says so.
+simd fn Bank.admit(edit self, layout: Layout, next: [ChannelId], source: SwitchId, lane: u8) {
+  hint.no_inline()
   (lacks, bars) = (lacking << lane, barred << lane)
   edit routes = @routes[..]
-  @walked.clear()
-  @gaps.clear()
-  @edges.clear()
+  (hops, rows) = (@hops[..routes.size], @rows[..routes.size])
+  edit walked = @walked[..routes.size]
+  edit gaps = @gaps[..routes.size]
 
   // Routes to one destination merge, so most soon come to a switch whose own is settled.
-  var at = source, status = routes[at]
+  var at = source, status = routes[at], walked_count: Size = 0, gap_count: Size = 0
   while status & (lacks | bars) == lacks {
-    held = next[at]
-    hop = layout.hops[held]
-    wanted = next[hop.to]
-    id: Size = hop.turn_offset + wanted
-    @walked.push(at)
-    if @turns[id] & lacks != 0 {
-      @gaps.push(Gap { id, place: @walked.size })
-      @edges.push(Edge { tail: held, head: wanted })
-    }
-
+    hop = hops[at]
+    turn = @turns[rows[hop.to] + hop.entry]
+    walked[walked_count] = at
+    gaps[gap_count] = u32(walked_count)
+    walked_count += 1
+    gap_count += Int(turn & lacks != 0)
     at = hop.to
-    status = routes[at] | (@turns[id] & bars)
+    status = routes[at] | (turn & bars)
   }
 
-  var barred_count = @walked.size
   if status & bars == 0 {
+    @edges.clear()
+    for place in gaps[..gap_count] {
+      switch = walked[place]
+      @edges.push(Edge { tail: next[switch], head: next[hops[switch].to] })
+    }
+
     while @graphs.size <= lane { @graphs.push(Graph(layout.shape)) }
     refusal = @graphs[lane].add(layout.shape, @edges) else {
-      for gap in @gaps { @turns[gap.id] &= ~lacks }
-      for switch in @walked { routes[switch] &= ~lacks }
-      return true
+      for switch in walked[..walked_count] {
+        @turns[rows[hops[switch].to] + hops[switch].entry] &= ~lacks
+        routes[switch] &= ~lacks
+      }
+
+      return
     }
 
-    gap = @gaps[refusal.start]
-    if refusal.is_alone { @turns[gap.id] |= bars }
-    barred_count = gap.place
+    place = gaps[refusal.start]
+    hop = hops[walked[place]]
+    @turns[rows[hop.to] + hop.entry] |= bars * u8(Int(refusal.is_alone))
+    walked_count = place + 1
   }
 
-  for switch in @walked[..barred_count] { routes[switch] |= bars }
-  false
+  for switch in walked[..walked_count] { routes[switch] |= bars }
 }
 
 // What became of the routes to one destination.
@@ -179,30 +219,35 @@ pub simd fn Bank.place(
   edit column: Column,
 ) -> Progress {
   next = column.next(fabric)
-  @routes.fill(@absent)
-  sweep(layout.hops, @turns, next, far, edit @routes)
+  @sweep(fabric, layout, next, far)
 
   var lanes = column.lanes.take()
   lanes.grow_to(next.size, 0)
   @decide_by_status(layout.is_source, edit lanes)
 
-  var source: Size = 0
-  loop {
-    source += @is_undecided[source..].find_or_end(1)
-    if source == lanes.size { break }
+  for first in 0..lanes.size by 64 {
+    flags = @is_undecided[first..first + 64]
+    var undecided = masks.bitmask_x64(i => flags[i] != 0)
+    while undecided != 0 {
+      source = SwitchId(first + undecided.trailing_zeros())
+      undecided &= undecided - 1
 
-    var lane = first_open(@routes[source])
-    while lane < bank_size and not @admit(layout, next, SwitchId(source), lane) {
-      lane = first_open(@routes[source])
+      // An earlier route may have settled the rest of this one's way.
+      hop = @hops[source]
+      var status = @routes[hop.to] | @turns[@rows[hop.to] + hop.entry] | (@routes[source] & 0xf0)
+      @routes[source] = status
+      while needs_graph(status) {
+        @admit(layout, next, source, first_open(status))
+        status = @routes[source]
+      }
+
+      if status >= 0xf0 and @is_last {
+        column.lanes = lanes
+        return :refused(source)
+      }
+
+      lanes[source] += first_open(status)
     }
-
-    if lane == bank_size and @is_last {
-      column.lanes = lanes
-      return :refused(SwitchId(source))
-    }
-
-    lanes[source] += lane
-    source += 1
   }
 
   var highest: Lane = 0

@@ -3,7 +3,7 @@
 // That's several times slower, and is only done to explain a shortage.
 import parallel
 import ./fabric { ChannelId, Fabric, SwitchId }
-import ./lanes { LaneCount, Layout, Route }
+import ./lanes { LaneCount, Route }
 import ./tables { Column, no_channel }
 import ./witness { Graph }
 
@@ -17,6 +17,11 @@ type Fit = unknown | fits | clashes
 // `id` is the turn's place in a Layer's `turns`. The held channel leaves `switch`.
 type Turn { switch: SwitchId, held: ChannelId, wanted: ChannelId, id: Size }
 
+// The turn from this channel into channel c has the id `turn_offset + c`.
+type Hop { to: SwitchId, turn_offset: Int }
+
+type Layout { hops: List<Hop>, turn_count: Size }
+
 // What's known about one lane. `route` and `added` are scratch space.
 type Layer {
   graph: Graph,
@@ -26,11 +31,22 @@ type Layer {
   added: List<Turn> = [],
 }
 
+fn Layout.new(fabric: Fabric) -> Layout {
+  var hops = List<Hop>(), turn_count = 0
+  for to in fabric.far_ends {
+    first: Int = fabric.first_channel[to]
+    hops.push(Hop { to, turn_offset: turn_count - first })
+    turn_count += fabric.first_channel[to + 1] - first
+  }
+
+  Layout { hops, turn_count }
+}
+
 // Returns the first turn on the route from a switch, or none if it has fewer than two channels.
-inline fn first_turn(layout: Layout, next: [ChannelId], switch: SwitchId) -> Turn? {
+inline fn Layout.first_turn(self, next: [ChannelId], switch: SwitchId) -> Turn? {
   held = next[switch]
   if held == no_channel { return none }
-  hop = layout.hops[held]
+  hop = @hops[held]
   wanted = next[hop.to]
   if wanted == no_channel { return none }
   Turn { switch, held, wanted, id: hop.turn_offset + wanted }
@@ -48,7 +64,7 @@ fn Layer.new(fabric: Fabric, layout: Layout) -> Layer {
 fn Layer.admit(edit self, layout: Layout, next: [ChannelId], source: SwitchId) -> Bool {
   @route.clear()
   var at = source
-  while @fit[at] == :unknown and first_turn(layout, next, at) is some(turn) {
+  while @fit[at] == :unknown and layout.first_turn(next, at) is some(turn) {
     @route.push(turn)
     if @turns[turn.id] == :banned { return @reject(@route.size) }
     at = layout.hops[turn.held].to
@@ -84,7 +100,7 @@ fn Layer.reject(edit self, count: Size) -> Bool {
 // Returns the cycle that keeps a route out. It leaves some of the route's turns in the graph.
 fn Layer.cycle(edit self, layout: Layout, next: [ChannelId], source: SwitchId) -> List<ChannelId> {
   var at = source
-  while first_turn(layout, next, at) is some(turn) {
+  while layout.first_turn(next, at) is some(turn) {
     if @graph.add(turn.held, turn.wanted) is some(path) { return path }
     at = layout.hops[turn.held].to
   }
