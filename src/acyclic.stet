@@ -208,7 +208,7 @@ inline fn Side.move_past_limit(edit self, edit ranks: [Int], sign: Int, spacing:
 pub data Tuning { span: Int = 1 << 60, long_search: Size = 100 }
 
 pub type Graph {
-  pub readonly ranks: List<Int>,
+  ranks: List<Int>,
   seen: List<u8>,
   forward: Side,
   backward: Side,
@@ -230,6 +230,8 @@ pub fn Graph.new(shape: Shape, tuning: Tuning = Tuning {}) -> Graph {
     tuning,
   }
 }
+
+pub fn Graph.into_ranks(take self) -> List<Int> { take @ranks }
 
 // The edges from position `start` on close a cycle. If `is_alone`, the first does so by itself.
 pub data Refusal { start: Size, is_alone: Bool }

@@ -257,5 +257,9 @@ pub simd fn Bank.place(
 }
 
 // For each lane that the bank has taken, returns ranks for the channels, which every route in that
-// lane climbs.
-pub fn Bank.ranks(self) -> List<List<Int>> { @graphs.map(graph => graph.ranks) }
+// lane climbs. The bank can't be used again.
+pub fn Bank.take_ranks(edit self) -> List<List<Int>> {
+  var ranks = List<List<Int>>()
+  for graph in take @graphs.take() { ranks.push(graph.into_ranks()) }
+  ranks
+}

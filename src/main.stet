@@ -163,6 +163,9 @@ fn run(options: Options) {
   io.print_error(report.describe_wiring(cluster))
 
   draft = draft_tables(cluster.fabric, options.lanes)
+
+  // The simulation reads its memory at random. Any sooner, these would only add to the peak.
+  cores.use_huge_pages()
   {
     if out is some(path) and save_while_simulating(draft, options, path) { return }
     simulate_and_print(draft, options, out)
@@ -176,7 +179,6 @@ fn report_error(exit_code: u8, message: Str) -> u8 {
 }
 
 fn main() -> u8 {
-  cores.use_huge_pages()
   options = cli.read<Options>(program) catch e { return cli.report(e) }
   run(options) catch failure {
     return match failure {

@@ -37,10 +37,11 @@ type Station { bank: Box<Bank>? = none, is_busy: Bool = false, waiting: Deque<Pa
 
 // How much a job takes on. A long job keeps its data in one core's cache, but it holds up the jobs
 // that follow, and what waits for it takes memory. Tests pass small values.
-data Pace { channels_surveyed: Size = 150_000, switches_placed: Size = 100_000 }
+data Pace { channels_surveyed: Size = 60_000, switches_placed: Size = 100_000 }
 
 const jobs_at_once = 8
 const batches_ahead = 4
+const jobs_ahead = 6
 
 // What the jobs only read.
 type Context {
@@ -124,6 +125,7 @@ type Agenda {
   balancer: Box<Balancer>?,
   early: Map<Size, Parcel> = Map(),  // routed before an earlier destination was
   destinations_sent: Size = 0,       // to the first station
+  under_way: Size = 0,               // sent, and not yet done
   stations: List<Station> = [Station {}],
   columns: List<Column>,
   refused: Route? = none,
@@ -157,7 +159,9 @@ fn Agenda.next(edit self) -> Job? {
     is_fed = is_fed or station.is_busy
   }
 
-  if @surveyed.has(@batches_routed) and @balancer.take() is some(balancer) {
+  // With this many parcels under way, some bank has a job, and more would only take memory.
+  is_crowded = @under_way > (@stations.size + jobs_ahead) * @parcels_per_job and @refused is none
+  if not is_crowded and @surveyed.has(@batches_routed) and @balancer.take() is some(balancer) {
     surveys = @surveyed.swap_remove(@batches_routed) else panic("it was just found")
     @batches_routed += 1
     return :route(balancer, surveys)
@@ -179,6 +183,7 @@ fn Agenda.finish(edit self, take result: Result) {
         while @early.swap_remove(@destinations_sent) is some(next) {
           @stations[0].waiting.push_back(next)
           @destinations_sent += 1
+          @under_way += 1
         }
       }
     }
@@ -186,6 +191,7 @@ fn Agenda.finish(edit self, take result: Result) {
       @stations[position].bank = bank
       @stations[position].is_busy = false
       @refused = @refused else refused
+      @under_way -= done.size
       for parcel in take done { @columns[parcel.destination] = take parcel.column }
       for parcel in take passed_on {
         if position + 1 == @stations.size { @stations.push(Station {}) }
@@ -218,8 +224,12 @@ fn Agenda.into_plan(take self, context: Context) -> Plan {
   }
 
   // Lane 0 counts as taken even if there are no routes.
-  var ranks = agenda.stations.flat_map(station => station.bank?.ranks() else [])
-  if ranks.is_empty() { ranks = Bank(context.layout, 0, context.available).ranks() }
+  var ranks = List<List<Int>>()
+  for edit station in agenda.stations {
+    if edit station.bank is some(bank) { ranks.append(bank.take_ranks()) }
+  }
+
+  if ranks.is_empty() { ranks.push(List.filled(context.fabric.channels.size, 0)) }
   Plan { columns: take agenda.columns, load, lanes: :suffice(ranks) }
 }
 

@@ -168,7 +168,7 @@ pub fn write(fabric: Fabric, columns: [Column], add: fn([u8]) fails io.Error) {
 
 // The same for a file, with one core printing while another writes.
 pub fn save(fabric: Fabric, columns: [Column], edit file: file_changes.Writer) {
-  var printer = Printer(fabric, columns), pages = List.filled(8, Page {})
+  var printer = Printer(fabric, columns), pages = List.filled(4, Page {})
   _ = pages.pipeline(
     fabric.switches.size,
     (switch, edit page) => {

@@ -21,7 +21,7 @@ pub fn Survey.new(fabric: Fabric, host_counts: [u32], home: SwitchId) -> Survey 
   descent = Descent(fabric, home)
 
   // Tiles take time to fill, which pays if they're used often and there's much to choose from.
-  is_worth_tiling = host_counts[home] >= 3 and descent.steps.size >= 3 * descent.order.size
+  is_worth_tiling = host_counts[home] >= 2 and descent.steps.size >= 2 * descent.order.size
   tiling: Tiling? = if is_worth_tiling { Tiling(descent) } else { none }
   senders = descent.order.map(switch => host_counts[switch])
   Survey { descent, tiling, senders }
