@@ -25,17 +25,30 @@ pub data End { switch: SwitchId, port: Port }
 pub data Cable { a: End, b: End }
 
 pub fn Fabric.new(take switches: List<Text>, take hosts: List<Host>, cables: [Cable]) -> Fabric {
-  var channels = List<Channel>()
+  var first_channel = List.filled(switches.size + 1, ChannelId(0))
   for cable in cables {
-    channels.push(Channel { from: cable.a.switch, port: cable.a.port, to: cable.b.switch })
-    channels.push(Channel { from: cable.b.switch, port: cable.b.port, to: cable.a.switch })
+    first_channel[cable.a.switch] += 1
+    first_channel[cable.b.switch] += 1
   }
 
-  channels.sort_by(channel => (channel.from, channel.port))
-  first_channel: List<ChannelId> = List.filled_by(
-    switches.size + 1,
-    switch => ChannelId(channels.partition_point(channel => channel.from < switch)),
-  )
+  // Each count becomes the end of its switch's channels, and falls to their start as they're
+  // placed.
+  for switch in 0..switches.size { first_channel[switch + 1] += first_channel[switch] }
+  var channels = List.filled(2 * cables.size, Channel { from: 0, port: 0, to: 0 })
+  for cable in reverse cables {
+    for (near, far) in [(cable.b, cable.a), (cable.a, cable.b)] {
+      first_channel[near.switch] -= 1
+      channels[first_channel[near.switch]] = Channel {
+        from: near.switch,
+        port: near.port,
+        to: far.switch,
+      }
+    }
+  }
+
+  for switch in 0..switches.size {
+    channels[first_channel[switch]..first_channel[switch + 1]].sort_by_int(channel => channel.port)
+  }
 
   far_ends = channels.map(channel => channel.to)
   Fabric { switches, hosts, channels, first_channel, far_ends }

@@ -20,7 +20,10 @@ pub data BadLine { number: Int, problem: Problem }
 type Reader {
   switches: Map<Text, SwitchId> = Map(),
   names: Set<Text> = Set(),
-  used_ports: Set<End> = Set(),
+  // The ports that are in use. Nearly all are below 64, and those have a bit in their switch's
+  // word.
+  low_ports: List<u64> = [],
+  high_ports: Set<End> = Set(),
   hosts: List<Host> = [],
   cables: List<Cable> = [],
   failed_cables: Int = 0,
@@ -49,6 +52,7 @@ fn Reader.read_line(edit self, line: [u8]) {
     ["switch", name] => {
       @claim_name(name)
       @switches[name] = SwitchId(@switches.size)
+      @low_ports.push(0)
     }
     ["host", name, place] => {
       @claim_name(name)
@@ -89,6 +93,13 @@ fn Reader.claim_port(edit self, place: Str) -> End {
   port = Port.of(number) else fail Problem.bad_end
   switch = @switches.get(name) else fail Problem.unknown_switch
   end = End { switch, port }
-  if not @used_ports.add(end) { fail Problem.port_in_use }
+  if port < 64 {
+    bit = u64(1) << port
+    if @low_ports[switch] & bit != 0 { fail Problem.port_in_use }
+    @low_ports[switch] |= bit
+  } else if not @high_ports.add(end) {
+    fail Problem.port_in_use
+  }
+
   end
 }

@@ -58,6 +58,8 @@ test "each mistake is reported with its line" {
   expect problem_with("cable a:2 ann:1") == :unknown_switch
   expect problem_with("host bob a:1") == :port_in_use
   expect problem_with("cable a:2 a:2") == :port_in_use
+  expect problem_with(each("cable a:63 a:63", "cable a:64 a:64")) == :port_in_use
+  expect problem_with("cable a:2 a:65") is none
   expect problem_with("cable a:0 a:4294967295") is none
 }
 
