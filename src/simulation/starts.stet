@@ -7,6 +7,7 @@ type Start {
   sender: u32,
   receiver: u32 = 0,
   switch: SwitchId = 0,  // as far as its route has been followed
+  home: SwitchId = 0,    // the receiver's
   hops: u32 = 0,
   stage: StageId = 0,  // the next one to fill in
   lane: Lane = 0,
@@ -21,6 +22,7 @@ fn Network.start_packets(edit self) {
     start.receiver = @receivers[start.sender][@started[start.sender]]
     @started[start.sender] += 1
     start.switch = @homes[start.sender]
+    start.home = @homes[start.receiver]
     @columns.prefetch(start.receiver)
   }
 
@@ -30,22 +32,26 @@ fn Network.start_packets(edit self) {
     column.exits.prefetch(start.switch)
     if lane_bits > 0 { start.lane = column.lane(start.switch) }
     unfinished[count] = u32(i)
-    count += Int(start.switch != @homes[start.receiver])
+    count += Int(start.switch != start.home)
   }
 
   @hops.clear()
   while count > 0 {
-    for position in 0..replace(edit count, 0) {
-      i = unfinished[position]
-      edit start = starts[i]
-      column = @columns[start.receiver]
-      channel = column.channel(@fabric, start.switch)
+    round = @hops.size
+    for i in unfinished[..count] {
+      channel = @columns[starts[i].receiver].channel(@fabric, starts[i].switch)
+      @fabric.far_ends.prefetch(channel)
       @hops.push((i, channel))
+    }
+
+    count = 0
+    for (i, channel) in @hops[round..] {
+      edit start = starts[i]
       start.switch = @fabric.far_ends[channel]
       start.hops += 1
-      column.exits.prefetch(start.switch)
+      @columns[start.receiver].exits.prefetch(start.switch)
       unfinished[count] = i
-      count += Int(start.switch != @homes[start.receiver])
+      count += Int(start.switch != start.home)
     }
   }
 

@@ -180,6 +180,7 @@ fn Network.release_buffers(edit self) {
   for place in @outboxes[..outboxes] {
     sender = u32((wanted[ready[place]] >> @lane_bits) - @fabric.channels.size)
     ready[place] = idle
+    @receivers[sender].prefetch(@started[sender])
     if @started[sender] < @receivers[sender].size { @starts.push(Start { place, sender }) }
   }
 
