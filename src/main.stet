@@ -2,6 +2,7 @@
 import cli
 import cores
 import file_changes
+import file_details
 import io
 import system
 import ./acceptance { Accepted }
@@ -107,8 +108,16 @@ fn Draft.simulate(self, options: Options) -> Text {
   text
 }
 
+// A fold runs its items on different cores, and only its `add` may have the file. So the writing is
+// done as the first item is added, while the second is still being worked on.
 type Part = write | simulate
 type Saving { file: file_changes.Writer, failure: io.Error? = none, ending: Text = "" }
+
+fn is_link(path: Path) -> Bool {
+  // The save reports any other trouble.
+  _ = file_details.link_target(path) catch _ { return false }
+  true
+}
 
 // A failure is returned, so that it doesn't cancel the simulation and cut the report short.
 fn write_and_sync(accepted: Accepted, edit file: file_changes.Writer) -> io.Error? {
@@ -119,8 +128,10 @@ fn write_and_sync(accepted: Accepted, edit file: file_changes.Writer) -> io.Erro
 
 // The simulation takes about as long as checking, writing and syncing the tables, so it runs beside
 // them. The new file only replaces the old one after both. Returns false, having done nothing, if
-// no file can be begun there, as for a pipe.
+// no file can be begun there, as for a pipe, or if it's a link, which may lead to a stream.
 fn save_while_simulating(draft: Draft, options: Options, out: Path) -> Bool {
+  if is_link(out) { return false }
+
   var has_begun = false
   file_changes.save_by_writer(out, (edit file) => {
     has_begun = true

@@ -123,3 +123,12 @@ test "bad input exits with 2" with scenarios {
       == refusal("line 2: no earlier line declares that switch")
   })
 }
+
+test "the report is the same wherever the tables go" with scenarios {
+  with_tool(() => {
+    printed = run_command("ring --compare")
+    expect run_command("ring --compare --out old") == CommandResult { ..printed, stdout: "" }
+    expect read_file("old") == printed.stdout
+    expect run_command("ring --compare --out missing/tables").stderr.starts_with(printed.stderr)
+  })
+}

@@ -98,6 +98,7 @@ inline fn Printer.add_pieces(
   shows_lanes: Bool,
   edit page: Page,
 ) -> Size {
+  is_narrow = @fabric.first_channel[switch + 1] - @fabric.first_channel[switch] < 256
   shift = 8 * (switch % band)
   starts = @start_pieces[..]
   exits = @exits[..starts.size]
@@ -108,7 +109,12 @@ inline fn Printer.add_pieces(
   while id < starts.size {
     exit = u8.wrap(exits[id] >> shift)
     (start_size, port_size) = (starts[id].size(), ports[exit].size())
-    if start_size == 0 or port_size == 0 { break }
+    if start_size == 0 or port_size == 0 {
+      is_unreachable = exit == 0 and is_narrow and @fabric.hosts[id].switch != switch
+      if not is_unreachable { break }
+      id += 1
+      continue
+    }
 
     edit line = text[at..at + line_room]
     line[..piece_size].copy_from(starts[id].bytes)

@@ -38,3 +38,17 @@ expect_text err 'no such file or folder'
 
 expect_exit 0 "$PROGRAM" --help
 expect_text out usage
+
+# A plain file is saved while the simulation runs. Links and streams take another path.
+ln -s tables link
+expect_exit 0 "$PROGRAM" pair --out link
+[ -L link ]
+expect_text tables 'bob port 2 lane 0'
+mv err report
+
+ln -s /dev/stdout stream
+for target in stream /dev/stdout; do
+  expect_exit 0 "$PROGRAM" pair --out "$target"
+  cmp out tables
+  cmp err report
+done
