@@ -16,12 +16,25 @@ const flag_bits = 2
 // branch.
 pub type Buffers { states: List<u32>, next_rival: List<StageId> = [0] }
 
-pub fn Buffers.new(size: Size) -> Buffers { Buffers { states: List.filled(size, u32(0)) } }
+spec fn Buffers.is_held(self, id: Int) -> Bool {
+  0 <= id < @states.size and @states[id] & held != 0
+}
+
+pub fn Buffers.new(size: Size) -> Buffers {
+  claim every id: Int { not result.is_held(id) }
+
+  Buffers { states: List.filled(size, u32(0)) }
+}
 
 pub inline fn Buffers.prefetch(self, id: BufferId) { @states.prefetch(id) }
 
 // Takes the buffer if it's free. Otherwise it returns false, and the stage joins the rivals.
 pub inline fn Buffers.take_or_wait(edit self, id: BufferId, stage: StageId) -> Bool {
+  claim result == not (old self).is_held(id)
+  claim every other: Int {
+    @is_held(other) == (other == id or (old self).is_held(other))
+  }
+
   state = @states[id]
   if state & held == 0 {
     @states[id] = state | held | just_taken
@@ -40,11 +53,18 @@ pub inline fn Buffers.take_or_wait(edit self, id: BufferId, stage: StageId) -> B
 // Whether the buffer has been taken since it was last settled or released.
 pub inline fn Buffers.is_just_taken(self, id: BufferId) -> Bool { @states[id] & just_taken != 0 }
 
-pub inline fn Buffers.settle(edit self, id: BufferId) { @states[id] &= ~just_taken }
+pub inline fn Buffers.settle(edit self, id: BufferId) {
+  claim every other: Int { @is_held(other) == (old self).is_held(other) }
+
+  @states[id] &= ~just_taken
+}
 
 // Frees the buffer, and returns the rival that has waited longest, which is to try again.
 pub inline fn Buffers.release(edit self, id: BufferId) -> StageId? {
   require @states[id] & held != 0
+  claim every other: Int {
+    @is_held(other) == (other != id and (old self).is_held(other))
+  }
 
   last = @states[id] >> flag_bits
   @next_rival[0] = 0

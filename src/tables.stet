@@ -54,6 +54,9 @@ pub inline fn Column.channel(self, fabric: Fabric, switch: Int) -> ChannelId {
 
 // Returns the channel that each switch sends the packets along.
 pub simd fn Column.next(self, fabric: Fabric) -> List<ChannelId> {
+  claim result.size == @exits.size
+  claim every switch, channel in result { channel == @channel(fabric, switch) }
+
   if not @high_exits.is_empty() {
     return List.filled_by(@exits.size, switch => @channel(fabric, switch))
   }
