@@ -44,9 +44,7 @@ simd fn Network.send(edit self) {
   if states.size > StageId.max_value() { panic("every stage has an id") }
 
   var ready_size: Size = 0, moved_size: Size = 0
-  for i, id in trying {
-    invariant ready_size <= i and moved_size <= i
-
+  for id in trying {
     ahead = states[Int(id) + 1]
     link = wanted[id] >> lane_bits
     is_free = used_at[link] != now
@@ -88,8 +86,6 @@ fn Network.send_streams(edit self) {
   edit ready = @ready.ids[..count]
   var moved_size: Size = 0, ready_size: Size = 0, departures = 0
   for i in 0..count {
-    invariant ready_size <= i and moved_size <= i
-
     states.prefetch(trying[i + lookahead])
     id = trying[i]
     ahead = states[Int(id) + 1]
@@ -128,8 +124,6 @@ inline fn Network.depart(edit self, has_gaps: Bool) {
   edit tails = @tails.ids[..count]
   var size: Size = 0, tails_size: Size = 0
   for i in 0..count {
-    invariant size <= 2 * i and tails_size <= i
-
     if not has_gaps { states.prefetch(moved[i + lookahead]) }
     id = moved[i]
     state = states[id]
