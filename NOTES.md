@@ -15,7 +15,7 @@
 
 ## Other rules
 - A route is never made longer, or moved, to save a lane. So the routes and their lanes don't depend on `--lanes`, and a large value shows how many they need.
-- The same wiring and options always give the same tables and report. `--seed` only changes the simulation.
+- The same wiring and options always give the same tables and report, on any number of cores. `--seed` only changes the simulation.
 - Hosts on one switch share their route and lane to each destination. Switches are not destinations.
 - `--lanes` is at most 256, since a lane is stored in a byte.
 - A channel's load is the number of ordered pairs of hosts whose route crosses it.
@@ -23,6 +23,8 @@
 - A port holds one cable, even if that cable has failed. Parallel cables are allowed, and so is one from a switch to itself, which is never used.
 - A wiring with no hosts is refused, so that an empty pipe can't replace good tables.
 - `--out` is replaced whole or not at all, and may not be the file that's named as WIRING.
+- No tables appear until the simulation has ended. A hidden draft of `--out` is written beside it meanwhile, and if the run is killed, the next save removes that draft.
+- The report's line on the routes appears once the lanes are chosen, and the rest when the simulation has ended.
 - In the simulation, each host sends its packets as fast as it can, to random other hosts that it can reach. A packet's time counts from when its first flit leaves the host.
 - Room that's made in a buffer can be used from the next tick, so `--buffer 1` halves a lane's speed.
 - A freeze under `--compare` doesn't change the exit code, since it isn't in the tables that are written.

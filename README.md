@@ -57,25 +57,28 @@ Each switch has a line for each host that it can reach, with the port to forward
 - They connect every pair of hosts that working cables join, by working cables alone.
 - They have no cycle of buffer dependencies, and use no more lanes than you have.
 
-**Proved.** A lane's buffer never holds pieces of two packets, or more than it has room for. One packet's pieces pass through it in order, and the next packet can't start until the last of them has left.
+**Proved.** In the simulation, a lane's buffer is only given to a packet while it's free, and stays taken until it's given back. That a packet's pieces only enter the buffers that it holds, and so never mix with another's, is only tested.
 
-**Checked at run time.** Each simulated flit reaches the right host once, in order and unchanged, and every packet arrives. Each wait in the cycles of a lane shortage is traced to a route that makes it.
+**Checked at run time.** Each simulated packet's route ends at its receiver, which gets as many flits as were sent, and every packet arrives. Each wait in the cycles of a lane shortage is traced to a route that makes it.
 
 **Only tested.**
 - Reading the wiring, which includes leaving out the failed cables, and printing the tables. test/audit.py checks the printed tables against the wiring with code of its own.
-- That the routes are shortest and balanced, and that the tables which it builds do pass the check.
-- The incremental cycle check (src/acyclic.stet) and the choice of lanes, against plain versions that search from scratch.
-- The simulation's timing, and that it finds a freeze when there is one.
+- That the routes are shortest and balanced, and the same as those of the plain version in src/plain/, and that the tables which it builds do pass the check.
+- The incremental cycle check (src/acyclic.stet) and the choice of lanes, against plainer versions, down to ones that search from scratch.
+- That the tables don't depend on which cores finish their work first.
+- The simulation's timing, and that it finds a freeze when there is one. It counts the flits in each buffer, and has to give the same outcome as the plain version in src/plain/. That one carries each flit and checks it on arrival, and its buffers are proved never to mix packets or overflow.
 
 ## Size
-These are whole runs on four cores, with 3% of the cables failed.
+These are whole runs with `--out` on four cores of a shared machine, with 3% of the cables failed. The times vary by a third either way.
 
 | Cluster | Switches | Hosts | Lanes | Time | Memory |
 |-|-:|-:|-:|-:|-:|
-| `fat-tree 36` | 1,620 | 11,664 | 1 | 6 s | 140 MB |
-| `fat-tree 56` | 3,920 | 43,904 | 1 | 1 min | 1 GB |
-| `torus 4 3` | 64 | 128 | 4 | under 1 s | 13 MB |
-| `torus 6 3` | 216 | 432 | 10 | under 1 s | 13 MB |
-| `torus 12 3` | 1,728 | 3,456 | 30 | 7 s | 120 MB |
+| `fat-tree 36` | 1,620 | 11,664 | 1 | 0.6 s | 44 MB |
+| `fat-tree 56` | 3,920 | 43,904 | 1 | 5 s | 250 MB |
+| `torus 4 3` | 64 | 128 | 4 | 0.01 s | 4 MB |
+| `torus 6 3` | 216 | 432 | 10 | 0.04 s | 7 MB |
+| `torus 12 3` | 1,728 | 3,456 | 30 | 0.6 s | 40 MB |
 
-Balanced shortest routes take many lanes on a large torus, so the last two need `--lanes` above its default of 8. Memory grows with switches times hosts, with the square of each switch's cables, and by some 32 bytes for each simulated packet.
+Balanced shortest routes take many lanes on a large torus, so the last two need `--lanes` above its default of 8. Memory grows with switches times hosts, with the square of each switch's cables, with the length of the routes that are being simulated, and by 4 bytes for each simulated packet.
+
+It's quickest when `--out` names a plain file, which is written while the simulation runs, and when the hosts are listed in the order of their switches, which lets lanes be chosen while the routing goes on. Explaining a shortage of lanes takes a few times as long as choosing them. `STET_CORES` limits the cores that it uses.
