@@ -10,7 +10,6 @@
 // The long searches are those that find a cycle, and they keep meeting in the same few places. So
 // where one meets becomes a *landmark*, and each node keeps track of the landmarks that it leads to
 // and that lead to it. After that, a cycle through a landmark is found with no search at all.
-import hint
 import ./fabric { ChannelId, Fabric }
 
 pub data Edge { tail: ChannelId, head: ChannelId }
@@ -126,7 +125,6 @@ inline fn Side.spread(edit self, fan: Fan, start: ChannelId, landmarks: u64) {
 }
 
 simd fn Side.flood(edit self, fan: Fan, start: ChannelId, landmarks: u64) {
-  hint.no_inline()
   @behind[start] |= landmarks
   (@queue[0], @size, @done) = (start, 1, 0)
   while not @is_finished() {
@@ -286,7 +284,6 @@ fn Graph.consider_landmark(edit self, shape: Shape, meeting: ChannelId) {
 
 // Changes the ranks so that the edge climbs, or else returns a node on the cycle that it closes.
 simd fn Graph.reorder(edit self, shape: Shape, edge: Edge) -> ChannelId? {
-  hint.no_inline()
   Edge { tail, head } = edge
   if tail == head { return tail }
   edit ranks = @ranks[..]

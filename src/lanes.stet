@@ -8,7 +8,6 @@
 // already. One sweep over a destination's routes finds those for a whole *bank* of lanes, and only
 // the rest go to the graphs. A bank depends on nothing but the routes that the one before passes
 // on.
-import hint
 import masks
 import ./acyclic { Edge, Graph, Shape }
 import ./fabric { ChannelId, Fabric, SwitchId }
@@ -119,7 +118,6 @@ pub fn Bank.new(layout: Layout, first_lane: Lane, available: LaneCount) -> Bank 
 
 // Finds the status of every route. `far` has the switches whose routes have a turn, nearest first.
 simd fn Bank.sweep(edit self, fabric: Fabric, layout: Layout, next: [ChannelId], far: [SwitchId]) {
-  hint.no_inline()
   edit rows = @rows[..next.size]
   edit hops = @hops[..next.size]
   edit routes = @routes[..next.size]
@@ -160,7 +158,6 @@ simd fn Bank.decide_by_status(edit self, is_source: [Bool], edit lanes: [Lane]) 
 // Adds all the turns of the route from `source` to a lane, or else bars it from there. Either
 // way, `routes` then says so.
 simd fn Bank.admit(edit self, layout: Layout, next: [ChannelId], source: SwitchId, lane: u8) {
-  hint.no_inline()
   (lacks, bars) = (lacking << lane, barred << lane)
   edit routes = @routes[..]
   (hops, rows) = (@hops[..routes.size], @rows[..routes.size])

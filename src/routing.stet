@@ -4,7 +4,6 @@
 // A channel's *key* has its load in the high bits and its exit in the low ones. So the least sum of
 // a key and the load that lies beyond gives both the lightest path and the exit that starts it, and
 // a tie goes to the lowest port.
-import hint
 import ./descent { Descent, Place, Tiling, tile_width }
 import ./fabric { Fabric, SwitchId }
 import ./tables { Column }
@@ -182,8 +181,6 @@ fn follow_cells(
 ) {
   require chosen.size == order.size, passing.size == order.size, exit_mask <= 255
   require cells.size == targets.size * tile_width
-
-  hint.no_inline()
 
   for place in reverse 1..order.size {
     (cell, routes) = (chosen[place], passing[place])

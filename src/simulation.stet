@@ -11,7 +11,6 @@
 // first flit and its last.
 part simulation/starts, simulation/ticks
 
-import hint
 import ./buffer { Buffers, BufferId, StageId }
 import ./fabric { ChannelId, Fabric, SwitchId }
 import ./tables { Column, Lane }

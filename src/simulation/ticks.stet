@@ -33,7 +33,6 @@ fn Network.tick(edit self) {
 
 // A stage whose link is busy stays ready, and one that gets a flit while it's empty becomes so.
 simd fn Network.send(edit self) {
-  hint.no_inline()
   (now, full, lane_bits) = (@outcome.ticks, is_filling + @settings.depth * flit, @lane_bits)
   trying = @trying.ids[..@trying.size]
   edit states = @states[..]
@@ -77,7 +76,6 @@ simd fn Network.send(edit self) {
 // without a gap, and have the link to themselves. In `trying` they're behind every first flit that
 // could find them using it, so a link is only ever busy with a flit that has just taken its buffer.
 fn Network.send_streams(edit self) {
-  hint.no_inline()
   (full, count) = (is_filling + @settings.depth * flit, @trying.size)
   trying = @trying.ids[..count + lookahead]
   edit states = @states[..]
@@ -146,7 +144,6 @@ inline fn Network.depart(edit self, has_gaps: Bool) {
 
 // Deals with the stages that a last flit has left. It sorts them by kind first, to save branches.
 fn Network.release_buffers(edit self) {
-  hint.no_inline()
   edit tails = @tails.ids[..@tails.size]
   edit states = @states[..]
   wanted = @wanted[..states.size]
