@@ -65,6 +65,13 @@ type Status = u8
 const lacking: Status = 0x01
 const barred: Status = 0x10
 
+// The status bars every lane of a bank but the first `size`.
+spec fn bars_from(status: Status, size: Int) -> Bool {
+  every lane in 0..bank_size {
+    if lane >= size { (status >> (bank_size + lane)) & 1 == 1 }
+  }
+}
+
 // The first lane that doesn't bar a route, counting within the bank, or `bank_size` if they all do.
 inline fn first_open(status: Status) -> u8 {
   open = ~status >> 4
@@ -81,7 +88,8 @@ inline fn needs_graph(status: Status) -> Bool {
 }
 
 pub type Bank {
-  first_lane: Lane,
+  pub readonly first_lane: Lane,
+  pub readonly available: LaneCount,  // in all the banks
   is_last: Bool,
   absent: Status,       // bars the lanes past the last one
   graphs: List<Graph>,  // for the lanes that have been tried
@@ -96,6 +104,10 @@ pub type Bank {
   gaps: List<u32>,
   edges: List<Edge> = [],
 }
+  // It takes no lane that's another bank's, or that doesn't exist.
+  claim @graphs.size <= bank_size and @first_lane + @graphs.size <= @available
+  claim bars_from(@absent, @available - @first_lane)
+  claim every status in @routes { bars_from(status, @available - @first_lane) }
 
 pub fn Bank.new(layout: Layout, first_lane: Lane, available: LaneCount) -> Bank {
   require first_lane < available
@@ -103,13 +115,14 @@ pub fn Bank.new(layout: Layout, first_lane: Lane, available: LaneCount) -> Bank 
   (size, switches) = (min(available - first_lane, bank_size), layout.is_source.size)
   Bank {
     first_lane,
+    available,
     is_last: first_lane + size == available,
     absent: u8.wrap(0xf0 << size),
     graphs: [Graph(layout.shape)],
     turns: List.filled(layout.turn_count, Status(0x0f)),
     hops: List.filled(switches, Hop { to: 0, entry: 0 }),
     rows: List.filled(switches, 0),
-    routes: List.filled(switches, Status(0)),
+    routes: List.filled(switches, Status(0xf0)),
     is_undecided: List.filled(switches.round_up(64), u8(0)),
     walked: List.filled(switches, SwitchId(0)),
     gaps: List.filled(switches, u32(0)),
@@ -158,6 +171,8 @@ simd fn Bank.decide_by_status(edit self, is_source: [Bool], edit lanes: [Lane]) 
 // Adds all the turns of the route from `source` to a lane, or else bars it from there. Either
 // way, `routes` then says so.
 simd fn Bank.admit(edit self, layout: Layout, next: [ChannelId], source: SwitchId, lane: u8) {
+  proved require lane < bank_size and @first_lane + lane < @available
+
   (lacks, bars) = (lacking << lane, barred << lane)
   edit routes = @routes[..]
   (hops, rows) = (@hops[..routes.size], @rows[..routes.size])
@@ -256,6 +271,8 @@ pub simd fn Bank.place(
 // For each lane that the bank has taken, returns ranks for the channels, which every route in that
 // lane climbs. The bank can't be used again.
 pub fn Bank.take_ranks(edit self) -> List<List<Int>> {
+  claim result.size <= bank_size and @first_lane + result.size <= @available
+
   var ranks = List<List<Int>>()
   for graph in take @graphs.take() { ranks.push(graph.into_ranks()) }
   ranks

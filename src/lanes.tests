@@ -1,3 +1,4 @@
+import ./descent { Descent }
 import ./plain/routing
 import ./planning
 import ./replay
@@ -93,3 +94,16 @@ fn lanes_for(fabric: Fabric, available: LaneCount) -> Size? {
 expect lanes_for(samples.fat_tree(6, 4), 8) == 1
 expect lanes_for(samples.ring(5), 8) == 2
 expect lanes_for(samples.ring(5), 1) is none
+
+test "a bank that has only some of its lanes takes no others" {
+  (fabric, available) = (samples.torus(14), each(1..=bank_size))
+  layout = Layout(fabric)
+  var bank = Bank(layout, 0, available), columns = routing.balance(fabric).columns
+  for id, edit column in columns {
+    far = Descent(fabric, fabric.hosts[id].switch).far()
+    if bank.place(fabric, layout, far, edit column) is :refused(_) { break }
+  }
+
+  expect bank.take_ranks().size == available
+  expect columns.all(column => column.lanes.all(lane => lane < available))
+}

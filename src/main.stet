@@ -18,13 +18,17 @@ import ./tables { Column }
 import ./traffic
 import ./wiring { Wiring }
 
-// No tables are ever written that leave a reachable pair unconnected, or that have a cycle.
-claim before printing.write(fabric, columns, _) {
-  promises.connects_reachable_pairs(fabric, columns) and promises.has_no_cycle(fabric, columns)
-}
+// No tables are ever written that leave a reachable pair unconnected, that have a cycle, or that
+// use a lane past `--lanes`.
+claim before printing.write(fabric, columns, _) { may_be_written(fabric, columns) }
+claim before printing.save(fabric, columns, _) { may_be_written(fabric, columns) }
 
-claim before printing.save(fabric, columns, _) {
-  promises.connects_reachable_pairs(fabric, columns) and promises.has_no_cycle(fabric, columns)
+spec fn may_be_written(fabric: Fabric, columns: [Column]) -> Bool {
+  promises.connects_reachable_pairs(fabric, columns)
+    and promises.has_no_cycle(fabric, columns)
+    and any cli.read<Options>(_, _, _, _, _) returned options {
+      promises.stays_within(fabric, columns, options.lanes)
+    }
 }
 
 const program = "cluster-routes"
@@ -75,10 +79,7 @@ fn draft_tables(fabric: Fabric, available: LaneCount) -> Draft {
   Plan { columns, load, lanes } = take planning.plan(fabric, available)
   io.print_error(report.describe_load(load))
   match take lanes {
-    :suffice(ranks) => {
-      if ranks.size > available { panic("no bank has a lane past the last") }
-      Draft { fabric, columns, ranks }
-    }
+    :suffice(ranks) => Draft { fabric, columns, ranks }
     :fall_short(refused) => {
       io.print_error(shortage.explain(fabric, columns, refused, available))
       fail Failure.too_few_lanes("these routes don't fit in {available.with_noun("lane")}")
@@ -87,6 +88,8 @@ fn draft_tables(fabric: Fabric, available: LaneCount) -> Draft {
 }
 
 fn Draft.accept(self) -> Accepted {
+  claim result.fabric == @fabric and result.lane_count == @ranks.size
+
   acceptance.accept(@fabric, @columns, @ranks) else panic("the tables failed their final check")
 }
 

@@ -216,6 +216,8 @@ fn Agenda.stop_at(edit self, refused: Route) {
 }
 
 fn Agenda.into_plan(take self, context: Context) -> Plan {
+  claim if result.lanes is :suffice(ranks) { 1 <= ranks.size <= context.available }
+
   var agenda = take self
   load = (agenda.balancer else panic("every job has finished")).load()
   if agenda.refused is some(refused) {
@@ -225,8 +227,17 @@ fn Agenda.into_plan(take self, context: Context) -> Plan {
 
   // Lane 0 counts as taken even if there are no routes.
   var ranks = List<List<Int>>()
-  for edit station in agenda.stations {
-    if edit station.bank is some(bank) { ranks.append(bank.take_ranks()) }
+  for position, edit station in agenda.stations {
+    invariant ranks.size <= min(position * bank_size, context.available)
+
+    edit bank = station.bank else continue
+
+    // A proof can't follow a bank to another core and back.
+    if bank.first_lane != position * bank_size or bank.available != context.available {
+      panic("a job returns the bank that it was given")
+    }
+
+    ranks.append(bank.take_ranks())
   }
 
   if ranks.is_empty() { ranks.push(List.filled(context.fabric.channels.size, 0)) }
@@ -234,6 +245,9 @@ fn Agenda.into_plan(take self, context: Context) -> Plan {
 }
 
 pub fn plan(fabric: Fabric, available: LaneCount) -> Plan {
+  // No more lanes are taken than there are.
+  claim if result.lanes is :suffice(ranks) { 1 <= ranks.size <= available }
+
   context = Context(fabric, available, Pace {})
   agenda = parallel.work_through(
     Agenda(context),
