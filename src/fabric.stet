@@ -20,35 +20,75 @@ pub type Fabric {
   pub readonly first_channel: List<ChannelId>,
   pub readonly far_ends: List<SwitchId>,  // each channel's `to`, packed together for the hot loops
 }
+  claim @far_ends == @channels.map(channel => channel.to)
+  // A port holds one cable, so there's no doubt where a packet that's sent by it goes.
+  claim has_one_cable_per_port(@hosts, @channels)
 
 pub data End { switch: SwitchId, port: Port }
 pub data Cable { a: End, b: End }
 
-pub fn Fabric.new(take switches: List<Text>, take hosts: List<Host>, cables: [Cable]) -> Fabric {
-  var first_channel = List.filled(switches.size + 1, ChannelId(0))
-  for cable in cables {
-    first_channel[cable.a.switch] += 1
-    first_channel[cable.b.switch] += 1
-  }
+pub spec fn Host.end(self) -> End { End { switch: @switch, port: @port } }
+pub spec fn Channel.start(self) -> End { End { switch: @from, port: @port } }
+pub spec fn Cable.fills(self, end: End) -> Bool { @a == end or @b == end }
 
-  // Each count becomes the end of its switch's channels, and falls to their start as they're
-  // placed.
-  for switch in 0..switches.size { first_channel[switch + 1] += first_channel[switch] }
-  var channels = List.filled(2 * cables.size, Channel { from: 0, port: 0, to: 0 })
-  for cable in reverse cables {
-    for (near, far) in [(cable.b, cable.a), (cable.a, cable.b)] {
-      first_channel[near.switch] -= 1
-      channels[first_channel[near.switch]] = Channel {
-        from: near.switch,
-        port: near.port,
-        to: far.switch,
-      }
+pub fn Channel.between(near: End, far: End) -> Channel {
+  Channel { from: near.switch, port: near.port, to: far.switch }
+}
+
+pub spec fn Cable.carries(self, channel: Channel) -> Bool {
+  channel == Channel.between(@a, @b) or channel == Channel.between(@b, @a)
+}
+
+pub spec fn has_one_cable_per_port(hosts: [Host], channels: [Channel]) -> Bool {
+  (every j, host in hosts {
+    every i in 0..j { hosts[i].end() != host.end() }
+  })
+    and every j, channel in channels {
+      (every i in 0..j { channels[i].start() != channel.start() })
+        and every host in hosts { host.end() != channel.start() }
     }
+}
+
+pub spec fn share_no_port(hosts: [Host], cables: [Cable]) -> Bool {
+  (every j, host in hosts {
+    every i in 0..j { hosts[i].end() != host.end() }
+  })
+    and every j, cable in cables {
+      cable.a != cable.b
+        and (every i in 0..j {
+          not cables[i].fills(cable.a) and not cables[i].fills(cable.b)
+        })
+        and every host in hosts { not cable.fills(host.end()) }
+    }
+}
+
+pub fn Fabric.new(take switches: List<Text>, take hosts: List<Host>, cables: [Cable]) -> Fabric {
+  proved require share_no_port(hosts, cables)
+  claim result.switches == switches and result.hosts == hosts
+
+  // The channels are the two directions of each cable, and no others.
+  claim every channel in result.channels {
+    any cable in cables { cable.carries(channel) }
   }
 
-  for switch in 0..switches.size {
-    channels[first_channel[switch]..first_channel[switch + 1]].sort_by_int(channel => channel.port)
+  claim every cable in cables {
+    result.channels.has(Channel.between(cable.a, cable.b))
+      and result.channels.has(Channel.between(cable.b, cable.a))
   }
+
+  var channels = cables.map(cable => Channel.between(cable.a, cable.b))
+  channels.append(cables.map(cable => Channel.between(cable.b, cable.a)))
+  prove has_one_cable_per_port(hosts, channels)
+  prove every i, cable in cables {
+    channels[i] == Channel.between(cable.a, cable.b)
+      and channels[cables.size + i] == Channel.between(cable.b, cable.a)
+  }
+
+  channels.sort_by_int(channel => (Int(channel.from) << 32) + channel.port)
+
+  var first_channel = List.filled(switches.size + 1, ChannelId(0))
+  for channel in channels { first_channel[channel.from + 1] += 1 }
+  for switch in 0..switches.size { first_channel[switch + 1] += first_channel[switch] }
 
   far_ends = channels.map(channel => channel.to)
   Fabric { switches, hosts, channels, first_channel, far_ends }

@@ -1,6 +1,6 @@
 // Reads the description of a cluster's wiring. README.md gives the format.
 
-import ./fabric { Cable, End, Fabric, Host, Port, SwitchId }
+import ./fabric { Cable, End, Fabric, Host, Port, SwitchId, share_no_port }
 
 // What works, and what doesn't. An unplugged host is one whose own cable has failed.
 pub data Wiring { fabric: Fabric, failed_cables: Int, unplugged_hosts: List<Text> }
@@ -28,6 +28,14 @@ type Reader {
   cables: List<Cable> = [],
   failed_cables: Int = 0,
   unplugged_hosts: List<Text> = [],
+}
+  claim share_no_port(@hosts, @cables)
+  claim every host in @hosts { @is_used(host.end()) }
+  claim every cable in @cables { @is_used(cable.a) and @is_used(cable.b) }
+
+spec fn Reader.is_used(self, end: End) -> Bool {
+  if end.port >= 64 { return @high_ports.has(end) }
+  end.switch < @low_ports.size and (@low_ports[end.switch] >> end.port) & 1 == 1
 }
 
 pub fn parse(input: [u8]) -> Wiring {
@@ -88,6 +96,11 @@ fn Reader.claim_name(edit self, name: Str) {
 
 // Reads SWITCH:PORT. A failed cable still fills its ports.
 fn Reader.claim_port(edit self, place: Str) -> End {
+  claim if succeeds {
+    not (old self).is_used(result)
+      and every end: End { @is_used(end) == (end == result or (old self).is_used(end)) }
+  }
+
   (name, some(digits)) = place.cut(':') else fail Problem.bad_end
   number = digits.parse_digits(10) else fail Problem.bad_end
   port = Port.of(number) else fail Problem.bad_end
