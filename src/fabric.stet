@@ -62,19 +62,22 @@ pub spec fn share_no_port(hosts: [Host], cables: [Cable]) -> Bool {
     }
 }
 
+// The channels are the two directions of each of these cables, and no others.
+pub spec fn Fabric.is_joined_by(self, cables: [Cable]) -> Bool {
+  (every channel in @channels {
+    any cable in cables { cable.carries(channel) }
+  })
+    and every cable in cables {
+      @channels.has(Channel.between(cable.a, cable.b))
+        and @channels.has(Channel.between(cable.b, cable.a))
+    }
+}
+
 pub fn Fabric.new(take switches: List<Text>, take hosts: List<Host>, cables: [Cable]) -> Fabric {
   proved require share_no_port(hosts, cables)
   claim result.switches == switches and result.hosts == hosts
 
-  // The channels are the two directions of each cable, and no others.
-  claim every channel in result.channels {
-    any cable in cables { cable.carries(channel) }
-  }
-
-  claim every cable in cables {
-    result.channels.has(Channel.between(cable.a, cable.b))
-      and result.channels.has(Channel.between(cable.b, cable.a))
-  }
+  claim result.is_joined_by(cables)
 
   var channels = cables.map(cable => Channel.between(cable.a, cable.b))
   channels.append(cables.map(cable => Channel.between(cable.b, cable.a)))

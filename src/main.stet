@@ -7,6 +7,7 @@ import io
 import system
 import ./acceptance { Accepted }
 import ./fabric { Fabric }
+import ./format
 import ./lanes { LaneCount }
 import ./planning { Plan }
 import ./printing
@@ -24,11 +25,19 @@ claim before printing.write(fabric, columns, _) { may_be_written(fabric, columns
 claim before printing.save(fabric, columns, _) { may_be_written(fabric, columns) }
 
 spec fn may_be_written(fabric: Fabric, columns: [Column]) -> Bool {
-  promises.connects_reachable_pairs(fabric, columns)
+  is_what_was_read(fabric)
+    and promises.connects_reachable_pairs(fabric, columns)
     and promises.has_no_cycle(fabric, columns)
     and any cli.read<Options>(_, _, _, _, _) returned options {
       promises.stays_within(fabric, columns, options.lanes)
     }
+}
+
+// The fabric has all the hosts and cables that the input says are working, and no failed one.
+spec fn is_what_was_read(fabric: Fabric) -> Bool {
+  any io.Reader.read_all(_) returned input {
+    format.has_all_that_works(input, fabric) and format.avoids_failed_ports(input, fabric)
+  }
 }
 
 const program = "cluster-routes"

@@ -1,6 +1,11 @@
 // Reads the description of a cluster's wiring. README.md gives the format.
+part proofs/wiring
 
 import ./fabric { Cable, End, Fabric, Host, Port, SwitchId, share_no_port }
+import ./format {
+  avoids_failed_ports, describes_cable, describes_host, failed_ports, has_all_that_works,
+  has_unique_names, has_working_cables, has_working_hosts, is_working, names_end, words_on,
+}
 
 // What works, and what doesn't. An unplugged host is one whose own cable has failed.
 pub data Wiring { fabric: Fabric, failed_cables: Int, unplugged_hosts: List<Text> }
@@ -18,7 +23,8 @@ pub table Problem | message: Str {
 pub data BadLine { number: Int, problem: Problem }
 
 type Reader {
-  switches: Map<Text, SwitchId> = Map(),
+  switches: List<Text> = [],
+  switch_ids: Map<Text, SwitchId> = Map(),
   names: Set<Text> = Set(),
   // The ports that are in use. Nearly all are below 64, and those have a bit in their switch's
   // word.
@@ -29,37 +35,55 @@ type Reader {
   failed_cables: Int = 0,
   unplugged_hosts: List<Text> = [],
 }
+  claim every name, id in @switch_ids { @switches.get(id) == name }
+  claim has_unique_names(@switches, @hosts)
+  claim every name in @switches { @names.has(name) }
+  claim every host in @hosts { @names.has(host.name) }
+  claim @low_ports.size == @switches.size
   claim share_no_port(@hosts, @cables)
   claim every host in @hosts { @is_used(host.end()) }
   claim every cable in @cables { @is_used(cable.a) and @is_used(cable.b) }
 
-spec fn Reader.is_used(self, end: End) -> Bool {
-  if end.port >= 64 { return @high_ports.has(end) }
-  end.switch < @low_ports.size and (@low_ports[end.switch] >> end.port) & 1 == 1
-}
-
 pub fn parse(input: [u8]) -> Wiring {
-  var reader = Reader {}, number = 0
-  for line in input.split('\n') {
-    number += 1
-    reader.read_line(line) catch problem { fail BadLine { number, problem } }
+  claim if succeeds { has_all_that_works(input, result.fabric) }
+  claim if succeeds { avoids_failed_ports(input, result.fabric) }
+  claim if succeeds {
+    has_unique_names(result.fabric.switches, result.fabric.hosts)
   }
 
+  var reader = Reader {}, number = 0
+  spec lines = input.parts('\n')
+  for line in input.split('\n') {
+    invariant 0 <= number <= lines.size and _rest.remaining() == lines[number..]
+    invariant reader.has_read(lines[..number])
+
+    number += 1
+    spec before = reader
+    reader.read_line(line) catch problem { fail BadLine { number, problem } }
+    proof reads_on(before, reader, lines[..number - 1], line)
+    prove lines[..number] == lines[..number - 1] + [line]
+  }
+
+  prove reader.has_read(lines)
+
   Wiring {
-    fabric: Fabric(reader.switches.keys(), reader.hosts, reader.cables),
+    fabric: Fabric(reader.switches, reader.hosts, reader.cables),
     failed_cables: reader.failed_cables,
     unplugged_hosts: reader.unplugged_hosts,
   }
 }
 
 fn Reader.read_line(edit self, line: [u8]) {
+  claim if succeeds { is_step(old self, self, line) }
+
   (content, _) = line.cut('#')
   text = content.utf8() else fail Problem.not_utf8
   match text.words().list() {
     [] => {}
     ["switch", name] => {
       @claim_name(name)
-      @switches[name] = SwitchId(@switches.size)
+      @switch_ids[name] = SwitchId(@switches.size)
+      @switches.push(name)
       @low_ports.push(0)
     }
     ["host", name, place] => {
@@ -87,6 +111,8 @@ fn Reader.read_line(edit self, line: [u8]) {
 }
 
 fn Reader.claim_name(edit self, name: Str) {
+  claim if succeeds { not (old @names).has(name) and @names.has(name) }
+
   for letter in name.chars {
     if letter == ':' or letter.is_unsafe_to_print() { fail Problem.bad_name }
   }
@@ -96,6 +122,7 @@ fn Reader.claim_name(edit self, name: Str) {
 
 // Reads SWITCH:PORT. A failed cable still fills its ports.
 fn Reader.claim_port(edit self, place: Str) -> End {
+  claim if succeeds { names_end(place.bytes, @switches, result) }
   claim if succeeds {
     not (old self).is_used(result)
       and every end: End { @is_used(end) == (end == result or (old self).is_used(end)) }
@@ -104,7 +131,7 @@ fn Reader.claim_port(edit self, place: Str) -> End {
   (name, some(digits)) = place.cut(':') else fail Problem.bad_end
   number = digits.parse_digits(10) else fail Problem.bad_end
   port = Port.of(number) else fail Problem.bad_end
-  switch = @switches.get(name) else fail Problem.unknown_switch
+  switch = @switch_ids.get(name) else fail Problem.unknown_switch
   end = End { switch, port }
   if port < 64 {
     bit = u64(1) << port

@@ -1,3 +1,4 @@
+import random
 import ./fabric { Channel }
 
 const sample = """
@@ -71,4 +72,40 @@ test "damaged input is read or refused, and never panics" (position: u16, new_by
     expect 1 <= bad.number <= 13
     return
   }
+}
+
+// The claims would hold of a reader that refused everything.
+test "a wiring is refused just when it uses a port twice" (seed: Int) {
+  var rng = random.new(seed), text = "switch s0\n\tswitch  s1 # failed\r\n"
+  var ends = List<End>(), hosts = List<Host>(), channels = List<Channel>()
+  for i in 0..rng.below(8) {
+    a = End { switch: u32(rng.below(2)), port: u32(rng.between(58, 70)) }
+    b = End { switch: u32(rng.below(2)), port: u32(rng.below(3) * 32 + rng.below(3)) }
+    (is_host, has_failed) = (rng.chance(0.4), rng.chance(0.3))
+    ends.push(a)
+    if is_host {
+      text.add("host h{i} s{a.switch}:{a.port}")
+      if not has_failed {
+        hosts.push(Host { name: "h{i}", switch: a.switch, port: a.port })
+      }
+    } else {
+      text.add("cable s{a.switch}:{a.port} s{b.switch}:{b.port.zero_pad(3)}")
+      ends.push(b)
+      if not has_failed {
+        channels.push(Channel { from: a.switch, port: a.port, to: b.switch })
+        channels.push(Channel { from: b.switch, port: b.port, to: a.switch })
+      }
+    }
+
+    text.add(if has_failed { " failed\n" } else { "#failed\n" })
+  }
+
+  is_valid = Set.of(ends).size == ends.size
+  wiring = parse(text) catch bad {
+    expect not is_valid and bad.problem == :port_in_use
+    return
+  }
+
+  expect is_valid and wiring.fabric.hosts == hosts
+  expect wiring.fabric.channels == channels.sorted_by(channel => (channel.from, channel.port))
 }

@@ -1,0 +1,93 @@
+// What the text of a wiring says, in words that only proofs use. README.md gives the format.
+import ./fabric { Cable, End, Fabric, Host }
+
+pub spec fn words_on(line: [u8]) -> [[u8]] { line.cut('#').0.word_list() }
+
+// The word is SWITCH:PORT for this end.
+pub spec fn names_end(word: [u8], switches: [Text], end: End) -> Bool {
+  (name, rest) = word.cut(':')
+  end.switch < switches.size
+    and name == switches[end.switch].bytes
+    and rest is some(digits)
+    and digits.parse_digits(10) == Int(end.port)
+}
+
+// The line has a `host` or a `cable`, and no `failed` after it.
+pub spec fn is_working(line: [u8], kind: Str) -> Bool {
+  words_on(line) is [first, _, _] and first == kind.bytes
+}
+
+pub spec fn describes_host(line: [u8], switches: [Text], host: Host) -> Bool {
+  is_working(line, "host")
+    and words_on(line)[1] == host.name.bytes
+    and names_end(words_on(line)[2], switches, host.end())
+}
+
+pub spec fn describes_cable(line: [u8], switches: [Text], cable: Cable) -> Bool {
+  is_working(line, "cable")
+    and names_end(words_on(line)[1], switches, cable.a)
+    and names_end(words_on(line)[2], switches, cable.b)
+}
+
+// The words that name the ports of the line's cable, if it has failed.
+pub spec fn failed_ports(line: [u8]) -> [[u8]] {
+  [kind, first, second, last] = words_on(line) else return []
+  if last != "failed".bytes {
+    []
+  } else if kind == "host".bytes {
+    [second]
+  } else {
+    [first, second]
+  }
+}
+
+pub spec fn has_working_hosts(lines: [[u8]], switches: [Text], hosts: [Host]) -> Bool {
+  (every host in hosts {
+    any line in lines { describes_host(line, switches, host) }
+  })
+    and every line in lines {
+      if is_working(line, "host") {
+        any host in hosts { describes_host(line, switches, host) }
+      }
+    }
+}
+
+pub spec fn has_working_cables(lines: [[u8]], switches: [Text], cables: [Cable]) -> Bool {
+  (every cable in cables {
+    any line in lines { describes_cable(line, switches, cable) }
+  })
+    and every line in lines {
+      if is_working(line, "cable") {
+        any cable in cables { describes_cable(line, switches, cable) }
+      }
+    }
+}
+
+// The fabric has just the hosts and cables of the lines that don't say `failed`.
+pub spec fn has_all_that_works(input: [u8], fabric: Fabric) -> Bool {
+  has_working_hosts(input.parts('\n'), fabric.switches, fabric.hosts) and any cables: List<Cable> {
+    has_working_cables(input.parts('\n'), fabric.switches, cables) and fabric.is_joined_by(cables)
+  }
+}
+
+// None of the fabric's hosts or channels is at a port of a failed cable.
+pub spec fn avoids_failed_ports(input: [u8], fabric: Fabric) -> Bool {
+  every line in input.parts('\n') {
+    every word in failed_ports(line) {
+      (every host in fabric.hosts { not names_end(word, fabric.switches, host.end()) })
+        and every channel in fabric.channels {
+          not names_end(word, fabric.switches, channel.start())
+        }
+    }
+  }
+}
+
+// A name in the tables can only mean one switch, or one host.
+pub spec fn has_unique_names(switches: [Text], hosts: [Host]) -> Bool {
+  (every j, name in switches {
+    every i in 0..j { switches[i] != name }
+  })
+    and every j, host in hosts {
+      every i in 0..j { hosts[i].name != host.name }
+    }
+}
