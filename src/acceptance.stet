@@ -8,8 +8,8 @@ part proofs/acceptance
 import parallel
 import ./fabric { Channel, ChannelId, Fabric, SwitchId }
 import ./promises {
-  arrives, connects_reachable_pairs, forwards, has_no_cycle, is_cycle, is_path, stays_within,
-  switch_after, turns, waits_for,
+  arrives, connects_reachable_pairs, delivers, forwards, has_no_cycle, is_cycle, is_path,
+  place_after, stays_within, switch_after, turns, waits_for,
 }
 import ./tables { Column, Lane, no_channel }
 
@@ -18,7 +18,7 @@ pub type Accepted {
   pub readonly columns: [Column],
   pub readonly lane_count: Size,
 }
-  // The tables connect every pair of hosts that working cables join.
+  // The tables connect every pair of hosts that working cables join, right to the host's port.
   claim connects_reachable_pairs(@fabric, @columns)
   // No buffers can wait on each other in a circle.
   claim has_no_cycle(@fabric, @columns)
@@ -59,6 +59,7 @@ fn check_column(
     every source in sources { is_sound_route(fabric, column, source, home, island, ranks) }
   }
 
+  if column.exit(home) != 0 { return false }
   next = column.next(fabric)
   for source in sources {
     rank = ranks.get(column.lane(source)) else return false

@@ -1,6 +1,6 @@
 // What accepted tables promise, in words that only proofs use. Nothing here knows how the tables
 // were made or checked.
-import ./fabric { Channel, ChannelId, Fabric, SwitchId }
+import ./fabric { Channel, ChannelId, End, Fabric, Host, Port, SwitchId }
 import ./tables { Column, Lane, no_channel }
 
 // The switch sends the packet along a working channel that really starts there.
@@ -25,6 +25,45 @@ pub spec fn arrives(channels: [Channel], next: [ChannelId], start: Int, home: In
     and any hops in 0..=next.size { switch_after(channels, next, start, hops) == home }
 }
 
+// The port that a switch's table gives for a host, or none if it has no line for that host.
+pub spec fn port_for(fabric: Fabric, column: Column, host: Host, switch: Int) -> Port? {
+  if column.exit_at(switch) == 0 {
+    return if host.switch == switch { host.port } else { none }
+  }
+
+  fabric.channels.get((try fabric.first_channel.get(switch)) + column.exit_at(switch) - 1)?.port
+}
+
+pub spec type Place = switch(SwitchId) | host(Int) | lost
+
+// Where the working cable in a port leads.
+pub spec fn far_end(fabric: Fabric, end: End) -> Place {
+  if fabric.hosts.find_where(host => host.end() == end) is some(id) { return :host(id) }
+  id = fabric.channels.find_where(channel => channel.start() == end) else return :lost
+  :switch(fabric.channels[id].to)
+}
+
+// Where a packet for a host is, after some switches have each sent it by the port in their table.
+pub spec fn place_after(
+  fabric: Fabric,
+  column: Column,
+  host: Host,
+  start: SwitchId,
+  hops: Int,
+) -> Place {
+  if hops <= 0 { return :switch(start) }
+  :switch(switch) = place_after(fabric, column, host, start, hops - 1) else return :lost
+  port = port_for(fabric, column, host, switch) else return :lost
+  far_end(fabric, End { switch, port })
+}
+
+// The ports in the tables take a packet all the way to the host that it's for.
+pub spec fn delivers(fabric: Fabric, column: Column, start: SwitchId, destination: Int) -> Bool {
+  fabric.hosts.get(destination) is some(host) and any hops: Int {
+    place_after(fabric, column, host, start, hops) == :host(destination)
+  }
+}
+
 // A working channel leads from each of these switches to the one after it.
 pub spec fn is_path(channels: [Channel], path: [SwitchId]) -> Bool {
   path.size > 0 and every i in 1..path.size {
@@ -45,7 +84,7 @@ pub spec fn connects_reachable_pairs(fabric: Fabric, columns: [Column]) -> Bool 
             columns[destination].next(fabric),
             sender.switch,
             receiver.switch,
-          )
+          ) and delivers(fabric, columns[destination], sender.switch, destination)
         }
       }
     }

@@ -21,7 +21,16 @@ pub fn Column.new(fabric: Fabric) -> Column {
   Column { exits: List.filled(fabric.switches.size, u8(0)) }
 }
 
+// These are `exit` and `lane` for proofs, which need a value for any switch.
+pub spec fn Column.exit_at(self, switch: Int) -> Int {
+  (@exits.get(switch) else 0) + 256 * (@high_exits.get(switch) else 0)
+}
+
+pub spec fn Column.lane_at(self, switch: Int) -> Lane { @lanes.get(switch) else 0 }
+
 pub inline fn Column.exit(self, switch: Int) -> Int {
+  claim result == @exit_at(switch)
+
   if @high_exits.is_empty() {
     @exits[switch]
   } else {
@@ -38,6 +47,8 @@ pub inline fn Column.set_exit(edit self, switch: Int, exit: Size) {
 }
 
 pub inline fn Column.lane(self, switch: Int) -> Lane {
+  claim result == @lane_at(switch)
+
   if @lanes.is_empty() { 0 } else { @lanes[switch] }
 }
 

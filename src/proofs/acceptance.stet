@@ -36,7 +36,8 @@ spec fn is_sound_route(
   ranks: [List<Int>],
 ) -> Bool {
   (channels, next) = (fabric.channels, column.next(fabric))
-  column.lane(source) < ranks.size
+  column.exit_at(home) == 0
+    and column.lane(source) < ranks.size
     and climbs(channels, next, source, ranks[column.lane(source)])
     and (island.get(source) != island.get(home) or arrives(channels, next, source, home))
 }
@@ -75,6 +76,74 @@ proof fn path_keeps_to_island(channels: [Channel], island: [SwitchId], path: [Sw
   if i > 0 { path_keeps_to_island(channels, island, path, i - 1) }
 }
 
+// For as long as a packet is forwarded, the ports take it the same way as the channels.
+proof fn ports_follow_channels(
+  fabric: Fabric,
+  column: Column,
+  start: SwitchId,
+  destination: Int,
+  hops: Int,
+) {
+  spec (channels, next) = (fabric.channels, column.next(fabric))
+
+  require 0 <= destination < fabric.hosts.size, 0 <= hops
+  require column.exit_at(fabric.hosts[destination].switch) == 0
+  require hops == 0 or forwards(channels, next, switch_after(channels, next, start, hops - 1))
+
+  claim place_after(fabric, column, fabric.hosts[destination], start, hops) is :switch(switch)
+    and switch == switch_after(channels, next, start, hops)
+
+  decreases hops
+
+  if hops > 0 {
+    ports_follow_channels(fabric, column, start, destination, hops - 1)
+  }
+}
+
+proof fn last_port_delivers(
+  fabric: Fabric,
+  column: Column,
+  start: SwitchId,
+  destination: Int,
+  hops: Int,
+) {
+  spec (channels, next) = (fabric.channels, column.next(fabric))
+
+  require 0 <= destination < fabric.hosts.size, 0 <= hops <= next.size
+  require column.exit_at(fabric.hosts[destination].switch) == 0
+  require switch_after(channels, next, start, hops) == fabric.hosts[destination].switch
+
+  claim delivers(fabric, column, start, destination)
+
+  decreases hops
+
+  if hops == 0 or forwards(channels, next, switch_after(channels, next, start, hops - 1)) {
+    ports_follow_channels(fabric, column, start, destination, hops)
+    prove place_after(fabric, column, fabric.hosts[destination], start, hops + 1)
+      == :host(destination)
+  } else {
+    last_port_delivers(fabric, column, start, destination, hops - 1)
+  }
+}
+
+proof fn arrival_delivers(fabric: Fabric, column: Column, start: SwitchId, destination: Int) {
+  spec (channels, next) = (fabric.channels, column.next(fabric))
+
+  require 0 <= destination < fabric.hosts.size
+  require column.exit_at(fabric.hosts[destination].switch) == 0
+  require arrives(channels, next, start, fabric.hosts[destination].switch)
+
+  claim delivers(fabric, column, start, destination)
+
+  prove every hops in 0..=next.size {
+    if switch_after(channels, next, start, hops) == fabric.hosts[destination].switch {
+      delivers(fabric, column, start, destination)
+    }
+  } by {
+    last_port_delivers(fabric, column, start, destination, hops)
+  }
+}
+
 proof fn sound_routes_connect(
   fabric: Fabric,
   columns: [Column],
@@ -89,6 +158,16 @@ proof fn sound_routes_connect(
     if is_path(fabric.channels, path) { island.get(path[path.size - 1]) == island.get(path[0]) }
   } by {
     path_keeps_to_island(fabric.channels, island, path, path.size - 1)
+  }
+
+  prove every id, receiver in fabric.hosts {
+    every sender in fabric.hosts {
+      if arrives(fabric.channels, columns[id].next(fabric), sender.switch, receiver.switch) {
+        delivers(fabric, columns[id], sender.switch, id)
+      }
+    }
+  } by {
+    arrival_delivers(fabric, columns[id], sender.switch, id)
   }
 }
 
