@@ -120,6 +120,8 @@ pub fn Fabric.residents(self) -> List<List<Int>> {
 }
 
 pub fn Fabric.has_hosts(self) -> List<Bool> {
+  claim every switch, has_hosts in result { has_hosts == @hosts.any(host => host.switch == switch) }
+
   var has_hosts = List.filled(@switches.size, false)
   for host in @hosts { has_hosts[host.switch] = true }
   has_hosts

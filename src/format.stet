@@ -1,5 +1,8 @@
-// What the text of a wiring says, in words that only proofs use. README.md gives the format.
+// What the text of a wiring says, and what the text of the tables is, in words that only proofs
+// use. README.md gives both formats.
 import ./fabric { Cable, End, Fabric, Host }
+import ./promises { port_for }
+import ./tables { Column }
 
 pub spec fn words_on(line: [u8]) -> [[u8]] { line.cut('#').0.word_list() }
 
@@ -90,4 +93,29 @@ pub spec fn has_unique_names(switches: [Text], hosts: [Host]) -> Bool {
     and every j, host in hosts {
       every i in 0..j { hosts[i].name != host.name }
     }
+}
+
+// A switch's line for one host, or nothing if it has no port for that host.
+pub spec fn line_for(fabric: Fabric, column: Column, host: Host, switch: Size) -> [u8] {
+  port = port_for(fabric, column, host, switch) else return []
+  if fabric.hosts.any(sender => sender.switch == switch) {
+    "  {host.name} port {port} lane {column.lane_at(switch)}\n".bytes
+  } else {
+    "  {host.name} port {port}\n".bytes
+  }
+}
+
+// A switch's title, and its lines for the first `count` hosts.
+pub spec fn table_up_to(fabric: Fabric, columns: [Column], switch: Size, count: Int) -> [u8] {
+  require switch < fabric.switches.size, count <= fabric.hosts.size, count <= columns.size
+
+  if count <= 0 { return "switch {fabric.switches[switch]}\n".bytes }
+  table_up_to(fabric, columns, switch, count - 1)
+    + line_for(fabric, columns[count - 1], fabric.hosts[count - 1], switch)
+}
+
+pub spec fn is_table(text: [u8], fabric: Fabric, columns: [Column], switch: Int) -> Bool {
+  0 <= switch < fabric.switches.size
+    and columns.size == fabric.hosts.size
+    and text == table_up_to(fabric, columns, switch, columns.size)
 }

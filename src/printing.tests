@@ -62,3 +62,10 @@ test "and with more channels on a switch than a byte can count" {
   plan = samples.plan_for(samples.bundle(each(255, 256, 300)))
   compare_with_plain(plan.fabric, plan.columns)
 }
+
+test "and when only some of a switch's exits take more than a byte" {
+  var plan = samples.plan_for(samples.bundle(300))
+  for id, edit column in plan.columns[1..] { column.set_exit(0, 1 + id % 255) }
+  plan.columns[7].set_exit(0, each(255, 256, 257))
+  compare_with_plain(plan.fabric, plan.columns)
+}

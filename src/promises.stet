@@ -81,7 +81,7 @@ pub spec fn connects_reachable_pairs(fabric: Fabric, columns: [Column]) -> Bool 
             and path[path.size - 1] == receiver.switch {
           arrives(
             fabric.channels,
-            columns[destination].next(fabric),
+            columns[destination].channels(fabric),
             sender.switch,
             receiver.switch,
           ) and delivers(fabric, columns[destination], sender.switch, destination)
@@ -119,8 +119,8 @@ pub spec fn waits_for(
 ) -> Bool {
   any column in columns {
     any sender in fabric.hosts {
-      column.lane(sender.switch) == lane and any hops: Int {
-        turns(fabric.channels, column.next(fabric), sender.switch, hops, held, wanted)
+      column.lane_at(sender.switch) == lane and any hops: Int {
+        turns(fabric.channels, column.channels(fabric), sender.switch, hops, held, wanted)
       }
     }
   }
@@ -142,6 +142,6 @@ pub spec fn has_no_cycle(fabric: Fabric, columns: [Column]) -> Bool {
 
 pub spec fn stays_within(fabric: Fabric, columns: [Column], lane_count: Int) -> Bool {
   every column in columns {
-    every sender in fabric.hosts { column.lane(sender.switch) < lane_count }
+    every sender in fabric.hosts { column.lane_at(sender.switch) < lane_count }
   }
 }

@@ -21,12 +21,25 @@ pub fn Column.new(fabric: Fabric) -> Column {
   Column { exits: List.filled(fabric.switches.size, u8(0)) }
 }
 
-// These are `exit` and `lane` for proofs, which need a value for any switch.
+// These are `exit`, `lane`, `channel` and `next` for proofs, which need a value for any switch.
 pub spec fn Column.exit_at(self, switch: Int) -> Int {
   (@exits.get(switch) else 0) + 256 * (@high_exits.get(switch) else 0)
 }
 
 pub spec fn Column.lane_at(self, switch: Int) -> Lane { @lanes.get(switch) else 0 }
+
+pub spec fn Column.channel_at(self, fabric: Fabric, switch: Int) -> ChannelId {
+  if @exit_at(switch) == 0 { return no_channel }
+  first = fabric.first_channel.get(switch) else return no_channel
+  ChannelId.of(first + @exit_at(switch) - 1) else no_channel
+}
+
+pub spec fn Column.channels(self, fabric: Fabric) -> [ChannelId] {
+  claim result.size == @exits.size
+  claim every switch, channel in result { channel == @channel_at(fabric, switch) }
+
+  range_list(0, @exits.size).map(switch => @channel_at(fabric, switch))
+}
 
 pub inline fn Column.exit(self, switch: Int) -> Int {
   claim result == @exit_at(switch)
@@ -59,14 +72,15 @@ pub fn Column.set_lane(edit self, switch: Int, lane: Lane) {
 }
 
 pub inline fn Column.channel(self, fabric: Fabric, switch: Int) -> ChannelId {
+  claim result == @channel_at(fabric, switch)
+
   exit = @exit(switch)
   if exit == 0 { no_channel } else { ChannelId(fabric.first_channel[switch] + exit - 1) }
 }
 
 // Returns the channel that each switch sends the packets along.
 pub simd fn Column.next(self, fabric: Fabric) -> List<ChannelId> {
-  claim result.size == @exits.size
-  claim every switch, channel in result { channel == @channel(fabric, switch) }
+  claim result == @channels(fabric)
 
   if not @high_exits.is_empty() {
     return List.filled_by(@exits.size, switch => @channel(fabric, switch))

@@ -35,10 +35,10 @@ spec fn is_sound_route(
   island: [SwitchId],
   ranks: [List<Int>],
 ) -> Bool {
-  (channels, next) = (fabric.channels, column.next(fabric))
+  (channels, next) = (fabric.channels, column.channels(fabric))
   column.exit_at(home) == 0
-    and column.lane(source) < ranks.size
-    and climbs(channels, next, source, ranks[column.lane(source)])
+    and column.lane_at(source) < ranks.size
+    and climbs(channels, next, source, ranks[column.lane_at(source)])
     and (island.get(source) != island.get(home) or arrives(channels, next, source, home))
 }
 
@@ -84,7 +84,7 @@ proof fn ports_follow_channels(
   destination: Int,
   hops: Int,
 ) {
-  spec (channels, next) = (fabric.channels, column.next(fabric))
+  spec (channels, next) = (fabric.channels, column.channels(fabric))
 
   require 0 <= destination < fabric.hosts.size, 0 <= hops
   require column.exit_at(fabric.hosts[destination].switch) == 0
@@ -107,7 +107,7 @@ proof fn last_port_delivers(
   destination: Int,
   hops: Int,
 ) {
-  spec (channels, next) = (fabric.channels, column.next(fabric))
+  spec (channels, next) = (fabric.channels, column.channels(fabric))
 
   require 0 <= destination < fabric.hosts.size, 0 <= hops <= next.size
   require column.exit_at(fabric.hosts[destination].switch) == 0
@@ -127,7 +127,7 @@ proof fn last_port_delivers(
 }
 
 proof fn arrival_delivers(fabric: Fabric, column: Column, start: SwitchId, destination: Int) {
-  spec (channels, next) = (fabric.channels, column.next(fabric))
+  spec (channels, next) = (fabric.channels, column.channels(fabric))
 
   require 0 <= destination < fabric.hosts.size
   require column.exit_at(fabric.hosts[destination].switch) == 0
@@ -162,7 +162,7 @@ proof fn sound_routes_connect(
 
   prove every id, receiver in fabric.hosts {
     every sender in fabric.hosts {
-      if arrives(fabric.channels, columns[id].next(fabric), sender.switch, receiver.switch) {
+      if arrives(fabric.channels, columns[id].channels(fabric), sender.switch, receiver.switch) {
         delivers(fabric, columns[id], sender.switch, id)
       }
     }
