@@ -12,6 +12,7 @@ import ./lanes { LaneCount }
 import ./planning { Plan }
 import ./printing
 import ./promises
+import ./refusal
 import ./report
 import ./shortage
 import ./simulation { Positive, Settings }
@@ -23,6 +24,16 @@ import ./wiring { Wiring }
 // use a lane past `--lanes`.
 claim before printing.write(fabric, columns, _) { may_be_written(fabric, columns) }
 claim before printing.save(fabric, columns, _) { may_be_written(fabric, columns) }
+
+// It only says that the lanes don't suffice after explaining a confirmed shortage, of `--lanes`
+// lanes.
+claim before report_error(exit_code, _) { exit_code != 1 or shortage.explain returned _ }
+
+claim before shortage.explain(confirmed) {
+  is_what_was_read(confirmed.fabric) and any cli.read<Options>(_, _, _, _, _) returned options {
+    confirmed.cycles.size == options.lanes
+  }
+}
 
 spec fn may_be_written(fabric: Fabric, columns: [Column]) -> Bool {
   is_what_was_read(fabric)
@@ -90,7 +101,10 @@ fn draft_tables(fabric: Fabric, available: LaneCount) -> Draft {
   match take lanes {
     :suffice(ranks) => Draft { fabric, columns, ranks }
     :fall_short(refused) => {
-      io.print_error(shortage.explain(fabric, columns, refused, available))
+      cycles = shortage.find_cycles(fabric, columns, refused, available)
+      confirmed = refusal.confirm(fabric, columns, refused, available, cycles)
+        else panic("the shortage failed its final check")
+      io.print_error(shortage.explain(confirmed))
       fail Failure.too_few_lanes("these routes don't fit in {available.with_noun("lane")}")
     }
   }

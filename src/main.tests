@@ -109,18 +109,18 @@ test "a cluster may have nothing to send" with scenarios {
   })
 }
 
-fn refusal(message: Str) -> CommandResult {
+fn bad_input(message: Str) -> CommandResult {
   CommandResult { exit_code: 2, stderr: "cluster-routes: {message}\n" }
 }
 
 test "bad input exits with 2" with scenarios {
   with_tool(() => {
-    expect run_command("x") == refusal("\"x\": no such file or folder")
+    expect run_command("x") == bad_input("\"x\": no such file or folder")
     expect run_command("split {each("--lanes", "--flits", "--buffer")} 0").exit_code == 2
-    expect run_command("split -o split") == refusal("--out would overwrite the wiring")
-    expect run_command("", input: "") == refusal("the wiring has no hosts")
+    expect run_command("split -o split") == bad_input("--out would overwrite the wiring")
+    expect run_command("", input: "") == bad_input("the wiring has no hosts")
     expect run_command("", input: "switch a\nhost h b:1")
-      == refusal("line 2: no earlier line declares that switch")
+      == bad_input("line 2: no earlier line declares that switch")
   })
 }
 

@@ -1,6 +1,7 @@
-// What accepted tables promise, in words that only proofs use. Nothing here knows how the tables
-// were made or checked.
+// What accepted tables promise, and what a shortage of lanes does, in words that only proofs use.
+// Nothing here knows how the tables were made or checked.
 import ./fabric { Channel, ChannelId, End, Fabric, Host, Port, SwitchId }
+import ./lanes { Route }
 import ./tables { Column, Lane, no_channel }
 
 // The switch sends the packet along a working channel that really starts there.
@@ -143,5 +144,86 @@ pub spec fn has_no_cycle(fabric: Fabric, columns: [Column]) -> Bool {
 pub spec fn stays_within(fabric: Fabric, columns: [Column], lane_count: Int) -> Bool {
   every column in columns {
     every sender in fabric.hosts { column.lane_at(sender.switch) < lane_count }
+  }
+}
+
+// Some host's packets take this route, and on it they hold one channel while they wait for the
+// other.
+pub spec fn makes_wait(
+  fabric: Fabric,
+  columns: [Column],
+  route: Route,
+  held: ChannelId,
+  wanted: ChannelId,
+) -> Bool {
+  route.destination < columns.size
+    and (any sender in fabric.hosts { sender.switch == route.source })
+    and any hops: Int {
+      turns(
+        fabric.channels,
+        columns[route.destination].channels(fabric),
+        route.source,
+        hops,
+        held,
+        wanted,
+      )
+    }
+}
+
+// Routes are given their lanes in order of destination, and then of source.
+pub spec fn comes_before(route: Route, other: Route) -> Bool {
+  route.destination < other.destination
+    or (route.destination == other.destination and route.source < other.source)
+}
+
+// The refused route would close this cycle in the lane. Each wait is made by the route that's named
+// for it, which is the refused one or one that's in the lane already.
+pub spec fn closes_cycle(
+  fabric: Fabric,
+  columns: [Column],
+  refused: Route,
+  lane: Int,
+  chain: [ChannelId],
+  routes: [Route],
+) -> Bool {
+  chain.size == routes.size + 1
+    and chain[0] == chain[routes.size]
+    and routes.has(refused)
+    and every i, route in routes {
+      makes_wait(fabric, columns, route, chain[i], chain[i + 1])
+        and (route == refused
+          or (comes_before(route, refused)
+            and columns[route.destination].lane_at(route.source) == lane))
+    }
+}
+
+// These tables have the same routes as the unfinished ones, and the same lanes before the refused
+// route.
+pub spec fn finishes(
+  fabric: Fabric,
+  finished: [Column],
+  unfinished: [Column],
+  refused: Route,
+) -> Bool {
+  finished.size == unfinished.size and every destination, column in unfinished {
+    finished[destination].channels(fabric) == column.channels(fabric) and every source: SwitchId {
+      if comes_before(Route { source, destination }, refused) {
+        finished[destination].lane_at(source) == column.lane_at(source)
+      }
+    }
+  }
+}
+
+// Whichever of the lanes the remaining routes were given, the tables would have a cycle.
+pub spec fn cannot_be_finished(
+  fabric: Fabric,
+  columns: [Column],
+  refused: Route,
+  lane_count: Int,
+) -> Bool {
+  every finished: List<Column> {
+    if finishes(fabric, finished, columns, refused) and stays_within(fabric, finished, lane_count) {
+      not has_no_cycle(fabric, finished)
+    }
   }
 }

@@ -1,21 +1,10 @@
 // Explains a shortage of lanes. Each wait in a cycle is traced back through the tables to a route
 // that makes it, so that the operator can confirm the cycle by hand.
-import ./fabric { ChannelId, Fabric, SwitchId }
+import ./fabric { ChannelId, Fabric }
 import ./lanes { LaneCount, Route }
+import ./refusal { Cycle, Shortage, makes_turn }
 import ./replay
-import ./tables { Column, no_channel }
-
-fn makes_turn(
-  fabric: Fabric,
-  next: [ChannelId],
-  source: SwitchId,
-  held: ChannelId,
-  wanted: ChannelId,
-) -> Bool {
-  var channel = next[source]
-  while channel != no_channel and channel != held { channel = next[fabric.channels[channel].to] }
-  channel == held and next[fabric.channels[held].to] == wanted
-}
+import ./tables { Column }
 
 // Returns a route that was placed in the lane and makes this turn, or else the refused route.
 fn cause(
@@ -41,24 +30,40 @@ fn cause(
     }
   }
 
-  if makes_turn(fabric, columns[refused.destination].next(fabric), refused.source, held, wanted) {
-    return refused
+  refused
+}
+
+// Returns a cycle for each lane, which `refusal.confirm` has yet to check.
+pub fn find_cycles(
+  fabric: Fabric,
+  columns: [Column],
+  refused: Route,
+  available: LaneCount,
+) -> List<Cycle> {
+  var cycles = List<Cycle>()
+  for lane, circle in replay.cycles(fabric, columns, refused, available) {
+    chain = circle + [circle[0]]
+    routes = List.filled_by(
+      circle.size,
+      i => cause(fabric, columns, refused, lane, chain[i], chain[i + 1]),
+    )
+    cycles.push(Cycle { chain, routes })
   }
 
-  panic("every turn in a lane comes from a route")
+  cycles
 }
 
 fn route_name(fabric: Fabric, route: Route) -> Text {
   "the route from {fabric.switches[route.source]} to {fabric.hosts[route.destination].name}"
 }
 
-pub fn explain(fabric: Fabric, columns: [Column], refused: Route, available: LaneCount) -> Text {
+pub fn explain(shortage: Shortage) -> Text {
+  Shortage { fabric, refused, cycles, .. } = shortage
   var text = "not enough lanes: {route_name(fabric, refused)} closes a cycle in every lane"
-  for lane, cycle in replay.cycles(fabric, columns, refused, available) {
+  for lane, cycle in cycles {
     text.add("\nin lane {lane}:")
-    for place, held in cycle {
-      wanted = cycle[(place + 1) % cycle.size]
-      route = cause(fabric, columns, refused, lane, held, wanted)
+    for i, route in cycle.routes {
+      (held, wanted) = (cycle.chain[i], cycle.chain[i + 1])
       text.add("\n  {fabric.channel_name(held)} waits for {fabric.channel_name(wanted)}")
       text.add(" on {route_name(fabric, route)}")
     }

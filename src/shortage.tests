@@ -1,9 +1,13 @@
+import ./fabric { SwitchId }
 import ./planning
 import ./samples
 
 // Reads the explanation as an operator would, and follows each route that it names.
 fn confirm(fabric: Fabric, columns: [Column], refused: Route, available: LaneCount) {
-  sections = explain(fabric, columns, refused, available).split_text("\nin lane ").list()
+  cycles = find_cycles(fabric, columns, refused, available)
+  shortage =
+    refusal.confirm(fabric, columns, refused, available, cycles) else panic("it's a real shortage")
+  sections = explain(shortage).split_text("\nin lane ").list()
   expect sections.size == 1 + available
   for lane, section in sections[1..] {
     var helds = List<Text>(), wanteds = List<Text>(), names_refused = false
