@@ -6,11 +6,11 @@
 // costs nothing for the parts of the network that are idle or jammed.
 //
 // This module decides which flits to try, and stages.stet moves them.
-part simulation/starts, simulation/ticks
+part simulation/starts, simulation/ticks, proofs/simulation
 
 import ./buffer { BufferId, StageId }
 import ./fabric { ChannelId, Fabric, SwitchId }
-import ./stages { Stages, at_switch, idle, inbox, outbox }
+import ./stages { Phase, Stages, at_switch, idle, inbox, outbox }
 import ./tables { Column, Lane }
 
 pub type Positive = u32 where it > 0, "must be at least 1"
@@ -53,15 +53,43 @@ type Network {
   routes: List<Route> = [],  // scratch space
   outcome: Outcome = Outcome { delivered: 0, ticks: 0, total_latency: 0, frozen_on: [] },
 }
+  // Each stage that may move is in the list for its phase, once, and no other is.
+  claim lists(@stages, :due, @trying.ids, 0, @trying.size)
+  claim lists(@stages, :sent, @moved.ids, 0, @moved.size)
+  claim lists_ready(@stages, @ready.ids, @ready.size)
+  claim every role in 0..4 {
+    lists_tails(@stages, role, @tails[role], 0, @ready.ids, @ready.size)
+  }
+  claim keeps_places(@starts, 0, @ready.ids, @ready.size)
+  // The shortcut is only taken where no two buffers share a link.
+  claim if @stages.is_streaming { @lane_bits == 0 }
 
+spec fn Network.is_between_ticks(self) -> Bool {
+  @trying.size == 0
+    and @moved.size == 0
+    and @starts.is_empty()
+    and every places in @tails { places.is_empty() }
+}
+
+// Tests turn off `may_stream`, to compare the shortcut with the long way.
 fn Network.new(
   fabric: Fabric,
   columns: [Column],
   receivers: [List<u32>],
   settings: Settings,
+  may_stream: Bool = true,
 ) -> Network {
+  claim result.is_between_ticks()
+
   lane_bits: LaneBits = u64((settings.lane_count else 1) - 1).bit_width()
   links = fabric.channels.size + 2 * fabric.hosts.size
+  var starts = List<Start>()
+  for host, packets in receivers {
+    invariant every i, start in starts { start.place == i }
+
+    if not packets.is_empty() { starts.push(Start { place: starts.size, sender: u32(host) }) }
+  }
+
   var network = Network {
     fabric,
     columns,
@@ -75,17 +103,12 @@ fn Network.new(
       settings.flits,
       settings.depth,
       buffer_id(links + fabric.hosts.size, 0, lane_bits),
+      is_streaming: may_stream and lane_bits == 0 and settings.depth > 1,
     ),
     used_at: List.filled(links + fabric.hosts.size + 1, 0),
+    ready: Batch { ids: List.filled(starts.size, idle), size: starts.size },
+    starts,
   }
-
-  for host, packets in receivers {
-    if not packets.is_empty() {
-      network.starts.push(Start { place: network.starts.size, sender: u32(host) })
-    }
-  }
-
-  network.ready = Batch { ids: List.filled(network.starts.size, idle), size: network.starts.size }
 
   network.start_packets()
   network
@@ -122,7 +145,12 @@ pub fn run(
   settings: Settings,
 ) -> Outcome {
   var network = Network(fabric, columns, receivers, settings)
-  while network.ready.ids[..network.ready.size].any(id => id != idle) { network.tick() }
+  while network.ready.ids[..network.ready.size].any(id => id != idle) {
+    invariant network.is_between_ticks()
+
+    network.tick()
+  }
+
   if network.outcome.delivered == receivers.sum(packets => packets.size) { return network.outcome }
   Outcome { ..network.outcome, total_latency: 0, frozen_on: network.circle_of_waits() }
 }

@@ -81,3 +81,23 @@ test "so it is in a torus and a fat tree, with buffers of any depth" {
 test "and in a crowded single lane" {
   compare_with_plain(plan_for(samples.fat_tree(8, 6)), 12, each(1..4), each(1, 2, 5), each(1, 2))
 }
+
+fn Network.ready_ids(self) -> List<StageId> { @ready.ids[..@ready.size].filter(id => id != idle) }
+
+test "the shortcut for one lane readies the same stages as the long way, in every tick" (
+  seed: Int,
+  flits: Small,
+  depth: Small,
+) {
+  plan = plan_for(each(samples.damaged(seed), samples.fat_tree(4, 3)))
+  receivers = traffic.uniform(plan.fabric, 6, seed)
+  settings = Settings { flits, depth: depth + 1, lane_count: none }
+  var quick = Network(plan.fabric, plan.columns, receivers, settings)
+  var long = Network(plan.fabric, plan.columns, receivers, settings, may_stream: false)
+  expect quick.stages.is_streaming and not long.stages.is_streaming
+  while not long.ready_ids().is_empty() {
+    quick.tick()
+    long.tick()
+    expect quick.ready_ids() == long.ready_ids() and quick.outcome == long.outcome
+  }
+}

@@ -60,9 +60,18 @@ fn Network.find_routes(edit self) {
 }
 
 fn Network.start_packets(edit self) {
+  proved require @trying.size == 0
+    and @moved.size == 0
+    and every places in @tails { places.is_empty() }
+  claim @is_between_ticks()
+
   @find_routes()
   (channels, hosts, lane_bits) = (@fabric.channels.size, @fabric.hosts.size, @lane_bits)
   for i, start in @starts {
+    invariant every id: Int { @stages.phase(id) is not :due | :sent | :leaving }
+    invariant lists_ready(@stages, @ready.ids, @ready.size)
+    invariant keeps_places(@starts, i, @ready.ids, @ready.size)
+
     edit route = @routes[i]
     route.buffers.push(buffer_id(channels + hosts + route.receiver, route.lane, lane_bits))
     route.buffers.push(buffer_id(channels + 2 * hosts + route.receiver, 0, lane_bits))

@@ -1,0 +1,61 @@
+// How the lists of a tick agree with the phases of the stages.
+part of simulation
+
+spec fn has_no_repeats(ids: [StageId], from: Int, to: Int) -> Bool {
+  0 <= from <= to <= ids.size and every j in from..to {
+    every i in from..j { ids[i] != ids[j] or ids[j] == idle }
+  }
+}
+
+spec fn has_all(stages: Stages, phase: Phase, ids: [StageId], from: Int, to: Int) -> Bool {
+  has_no_repeats(ids, from, to) and every id: Int {
+    if stages.phase(id) == phase {
+      any i in from..to { ids[i] == id }
+    }
+  }
+}
+
+// Only a stage that's to be tried may be `idle`.
+spec fn lists(stages: Stages, phase: Phase, ids: [StageId], from: Int, to: Int) -> Bool {
+  has_all(stages, phase, ids, from, to) and every i in from..to {
+    stages.phase(ids[i]) == phase or (ids[i] == idle and phase is :due)
+  }
+}
+
+// A stage whose last flit is leaving keeps a place among the ready ones.
+spec fn lists_ready(stages: Stages, ids: [StageId], size: Int) -> Bool {
+  has_all(stages, :ready, ids, 0, size)
+    and every i in 0..size { stages.phase(ids[i]) is :ready | :leaving or ids[i] == idle }
+}
+
+spec fn lists_tails(
+  stages: Stages,
+  role: Int,
+  places: [u32],
+  from: Int,
+  ready: [StageId],
+  size: Int,
+) -> Bool {
+  0 <= from <= places.size
+    and size <= ready.size
+    and (every j in from..places.size {
+      places[j] < size
+        and stages.phase(ready[places[j]]) is :leaving
+        and stages.role_of(ready[places[j]]) == role
+        and every i in from..j { places[i] < places[j] }
+    })
+    and every id: Int {
+      if stages.phase(id) is :leaving and stages.role_of(id) == role {
+        any j in from..places.size { ready[places[j]] == id }
+      }
+    }
+}
+
+// Each packet that's about to start has a place of its own.
+spec fn keeps_places(starts: [Start], from: Int, ready: [StageId], size: Int) -> Bool {
+  0 <= from and size <= ready.size and every j in from..starts.size {
+    starts[j].place < size
+      and ready[starts[j].place] == idle
+      and every i in from..j { starts[i].place != starts[j].place }
+  }
+}
