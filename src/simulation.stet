@@ -6,10 +6,10 @@
 // costs nothing for the parts of the network that are idle or jammed.
 //
 // This module decides which flits to try, and stages.stet moves them.
-part simulation/starts, simulation/ticks, proofs/simulation
+part simulation/routes, simulation/starts, simulation/ticks, proofs/simulation
 
 import ./buffer { BufferId, StageId }
-import ./fabric { ChannelId, Fabric, SwitchId }
+import ./fabric { ChannelId, Fabric, Host, SwitchId }
 import ./stages { Phase, Stages, at_switch, idle, inbox, outbox }
 import ./tables { Column, Lane }
 
@@ -53,6 +53,12 @@ type Network {
   routes: List<Route> = [],  // scratch space
   outcome: Outcome = Outcome { delivered: 0, ticks: 0, total_latency: 0, frozen_on: [] },
 }
+  // Each packet goes by the tables from its sender to its receiver, and keeps to the lane that they
+  // give it.
+  claim every id: Int {
+    if @stages.has(id) { is_route(@setup(), @stages.route_of(id)) }
+  }
+  claim @homes == @fabric.hosts.map(host => host.switch)
   // Each stage that may move is in the list for its phase, once, and no other is.
   claim lists(@stages, :due, @trying.ids, 0, @trying.size)
   claim lists(@stages, :sent, @moved.ids, 0, @moved.size)
@@ -115,6 +121,9 @@ fn Network.new(
 }
 
 inline fn buffer_id(link: Int, lane: Lane, lane_bits: LaneBits) -> BufferId {
+  require lane < 1 << lane_bits
+  claim is_buffer(result, link, lane, lane_bits)
+
   BufferId((link << lane_bits) + lane)
 }
 

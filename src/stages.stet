@@ -130,7 +130,13 @@ pub type Stages {
     }
   }
 
-pub spec fn Stages.has(self, id: Int) -> Bool { first_stage <= id < @states.size }
+pub spec fn Stages.has(self, id: Int) -> Bool { first_stage <= id < @rows.size }
+
+// The buffers that the stage's packet passes through.
+pub spec fn Stages.route_of(self, id: Int) -> [BufferId] {
+  row = @rows.get(id) else return []
+  if row.first < row.end <= @wanted.size { @wanted[row.first..row.end - 1] } else { [] }
+}
 
 pub spec fn Stages.phase(self, id: Int) -> Phase {
   if first_stage <= id < @phases.size { @phases[id] } else { :empty }
@@ -180,6 +186,12 @@ pub fn Stages.new(
 // last is no real buffer, since it leads out of the inbox.
 pub inline fn Stages.add_packet(edit self, route: [BufferId]) -> StageId {
   require route.size >= 3
+  claim @route_of(result) == route and every id: Int {
+    if @has(id) {
+      @route_of(id) == route or ((old self).has(id) and @route_of(id) == (old self).route_of(id))
+    }
+  }
+
   claim (old self).phase(result) is :empty
   claim every id: Int {
     @phase(id) == if id == result { :ready } else { (old self).phase(id) }

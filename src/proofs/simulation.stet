@@ -59,3 +59,24 @@ spec fn keeps_places(starts: [Start], from: Int, ready: [StageId], size: Int) ->
       and every i in from..j { starts[i].place != starts[j].place }
   }
 }
+
+spec fn Route.is_begun(self, setup: Setup) -> Bool {
+  is_sent(setup, @sender, @receiver) and setup.fabric.hosts.get(@receiver)?.switch == @home
+}
+
+spec fn Route.is_right_so_far(self, setup: Setup) -> Bool {
+  @is_begun(setup)
+    and leads_to(setup, @sender, @receiver, @buffers, @switch)
+    and @lane == lane_for(setup, setup.columns[@receiver], setup.fabric.hosts[@sender])
+}
+
+spec fn Route.has_next_channel(self, setup: Setup) -> Bool {
+  setup.columns.get(@receiver) is some(column)
+    and @channel == column.channel_at(setup.fabric, @switch)
+}
+
+spec fn rises(places: [u32], from: Int, to: Int, limit: Int) -> Bool {
+  0 <= from <= to <= places.size and every j in from..to {
+    places[j] < limit and every i in from..j { places[i] < places[j] }
+  }
+}
