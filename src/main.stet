@@ -36,7 +36,8 @@ claim before shortage.explain(confirmed) {
 }
 
 spec fn may_be_written(fabric: Fabric, columns: [Column]) -> Bool {
-  is_what_was_read(fabric)
+  not shortage.explain called
+    and is_what_was_read(fabric)
     and promises.connects_reachable_pairs(fabric, columns)
     and promises.has_no_cycle(fabric, columns)
     and any cli.read<Options>(_, _, _, _, _) returned options {
@@ -47,7 +48,9 @@ spec fn may_be_written(fabric: Fabric, columns: [Column]) -> Bool {
 // The fabric has all the hosts and cables that the input says are working, and no failed one.
 spec fn is_what_was_read(fabric: Fabric) -> Bool {
   any io.Reader.read_all(_) returned input {
-    format.has_all_that_works(input, fabric) and format.avoids_failed_ports(input, fabric)
+    format.has_all_that_works(input, fabric)
+      and format.avoids_failed_ports(input, fabric)
+      and format.has_unique_names(fabric.switches, fabric.hosts)
   }
 }
 
