@@ -76,12 +76,10 @@ pub spec fn Fabric.is_joined_by(self, cables: [Cable]) -> Bool {
 pub fn Fabric.new(take switches: List<Text>, take hosts: List<Host>, cables: [Cable]) -> Fabric {
   proved require share_no_port(hosts, cables)
   claim result.switches == switches and result.hosts == hosts
-
   claim result.is_joined_by(cables)
 
   var channels = cables.map(cable => Channel.between(cable.a, cable.b))
   channels.append(cables.map(cable => Channel.between(cable.b, cable.a)))
-  prove has_one_cable_per_port(hosts, channels)
   prove every i, cable in cables {
     channels[i] == Channel.between(cable.a, cable.b)
       and channels[cables.size + i] == Channel.between(cable.b, cable.a)

@@ -82,13 +82,8 @@ fn find_wide_switches(fabric: Fabric, columns: [Column]) -> List<Bool> {
   claim marks_wide_switches(result, columns)
 
   var is_wide = List.filled(fabric.switches.size, false)
-  for done, column in columns {
-    invariant marks_wide_switches(is_wide, columns[..done])
-
+  for column in columns {
     for switch, high in column.high_exits {
-      invariant marks_wide_switches(is_wide, columns[..done])
-      invariant every s in 0..switch { column.high_exits[s] == 0 or is_wide.get(s) == true }
-
       if high != 0 { is_wide[switch] = true }
     }
   }
@@ -190,8 +185,6 @@ fn Printer.port_pieces(self, switch: Size) -> [Piece; 256] {
   var ports = [Piece(""); 256]
   if not @is_wide[switch] {
     for place, channel in channels.first_items(255) {
-      invariant @has_ports(switch, ports)
-
       ports[place + 1] = Piece("{channel.port}{end}")
     }
   }
@@ -223,11 +216,9 @@ inline fn Printer.add_pieces(
   edit text = page.text[..]
   var at = page.size, id = first
   while id < starts.size {
-    invariant id <= starts.size
     invariant at <= text.size and text[..at] == table_up_to(@fabric, @columns, switch, id)
 
     exit = u8.wrap(exits[id] >> shift)
-    prove if is_narrow { exit == @columns[id].exit_at(switch) }
     (start_size, port_size) = (starts[id].size(), ports[exit].size())
     if start_size == 0 or port_size == 0 {
       is_unreachable = exit == 0 and is_narrow and @fabric.hosts[id].switch != switch
@@ -247,7 +238,6 @@ inline fn Printer.add_pieces(
       lane = u8.wrap(lanes[id] >> shift)
       line[size..size + piece_size].copy_from(lane_pieces[lane].bytes)
       size += lane_pieces[lane].size()
-      prove lane == @columns[id].lane_at(switch)
       prove line[..size] == head + " lane {lane}\n".bytes
     }
 
@@ -277,8 +267,6 @@ simd fn Printer.print(edit self, switch: Size, edit page: Page) {
   page.add(title)
   var id: Size = 0
   loop {
-    invariant @has_printed(page, switch, id)
-
     id = if shows_lanes {
       @add_pieces(switch, id, ports, shows_lanes: true, edit page)
     } else {

@@ -99,10 +99,7 @@ pub fn makes_turn(
     if id == no_channel { return false }
     channel = fabric.channels.get(id) else return false
     if channel.from != switch { return false }
-    if previous == held and id == wanted and held != no_channel {
-      prove turns(fabric.channels, next, source, hops - 1, held, wanted)
-      return true
-    }
+    if previous == held and id == wanted and held != no_channel { return true }
 
     (switch, previous) = (channel.to, id)
   }
@@ -114,7 +111,6 @@ proof fn no_lane_will_do(fabric: Fabric, columns: [Column], refused: Route, cycl
   require are_real(fabric, columns, refused, cycles)
   claim cannot_be_finished(fabric, columns, refused, cycles.size)
 
-  prove closes_cycle(fabric, columns, refused, 0, cycles[0].chain, cycles[0].routes)
   prove every finished: List<Column> {
     if finishes(fabric, finished, columns, refused)
         and stays_within(fabric, finished, cycles.size) {
@@ -122,13 +118,11 @@ proof fn no_lane_will_do(fabric: Fabric, columns: [Column], refused: Route, cycl
     }
   } by {
     lane = finished[refused.destination].lane_at(refused.source)
-    prove lane < cycles.size
     Cycle { chain, routes } = cycles[lane]
     prove every i in 1..chain.size {
       waits_for(fabric, finished, lane, chain[i - 1], chain[i])
     } by {
       prove makes_wait(fabric, columns, routes[i - 1], chain[i - 1], chain[i])
-      prove finished[routes[i - 1].destination].lane_at(routes[i - 1].source) == lane
     }
 
     prove is_cycle(fabric, finished, lane, chain)

@@ -91,8 +91,6 @@ fn Network.new(
   links = fabric.channels.size + 2 * fabric.hosts.size
   var starts = List<Start>()
   for host, packets in receivers {
-    invariant every i, start in starts { start.place == i }
-
     if not packets.is_empty() { starts.push(Start { place: starts.size, sender: u32(host) }) }
   }
 
@@ -154,11 +152,7 @@ pub fn run(
   settings: Settings,
 ) -> Outcome {
   var network = Network(fabric, columns, receivers, settings)
-  while network.ready.ids[..network.ready.size].any(id => id != idle) {
-    invariant network.is_between_ticks()
-
-    network.tick()
-  }
+  while network.ready.ids[..network.ready.size].any(id => id != idle) { network.tick() }
 
   if network.outcome.delivered == receivers.sum(packets => packets.size) { return network.outcome }
   Outcome { ..network.outcome, total_latency: 0, frozen_on: network.circle_of_waits() }

@@ -55,16 +55,15 @@ pub fn parse(input: [u8]) -> Wiring {
   spec lines = input.parts('\n')
   for line in input.split('\n') {
     invariant 0 <= number <= lines.size and _rest.remaining() == lines[number..]
+
+    // The reader has just what the lines so far describe.
     invariant reader.has_read(lines[..number])
 
     number += 1
     spec before = reader
     reader.read_line(line) catch problem { fail BadLine { number, problem } }
     proof reads_on(before, reader, lines[..number - 1], line)
-    prove lines[..number] == lines[..number - 1] + [line]
   }
-
-  prove reader.has_read(lines)
 
   Wiring {
     fabric: Fabric(reader.switches, reader.hosts, reader.cables),

@@ -121,11 +121,7 @@ fn Network.start_packets(edit self) {
   (channels, hosts, lane_bits) = (@fabric.channels.size, @fabric.hosts.size, @lane_bits)
   for i, start in @starts {
     invariant every id: Int { @stages.phase(id) is not :due | :sent | :leaving }
-    invariant lists_ready(@stages, @ready.ids, @ready.size)
     invariant keeps_places(@starts, i, @ready.ids, @ready.size)
-    invariant every id: Int {
-      if @stages.has(id) { is_route(setup, @stages.route_of(id)) }
-    }
 
     invariant @starts.size <= @routes.size and every later in i..@starts.size {
       @routes[later].is_right_so_far(setup) and @routes[later].switch == @routes[later].home

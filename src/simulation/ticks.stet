@@ -102,7 +102,6 @@ fn Network.send_streams(edit self) {
   edit ready = @ready.ids[..count]
   var moved_size: Size = 0, ready_size: Size = 0, departures = 0
   for i in 0..count {
-    invariant ready_size <= i and moved_size <= i
     invariant every other: Int { stages.phase(other) is not :leaving }
     invariant lists(stages, :due, trying, i, count)
     invariant lists(stages, :sent, moved, 0, moved_size)
@@ -186,34 +185,19 @@ fn Network.release_buffers(edit self) {
   // Waking one rival is enough. Whoever takes the buffer next will wake another as it leaves.
   for i, place in @tails[at_switch] {
     invariant every other: Int { stages.phase(other) is not :due | :sent }
-    invariant lists_ready(stages, ready, ready.size)
     invariant lists_tails(stages, at_switch, @tails[at_switch], i, ready, ready.size)
-    invariant lists_tails(stages, inbox, @tails[inbox], 0, ready, ready.size)
-    invariant lists_tails(stages, outbox, @tails[outbox], 0, ready, ready.size)
 
     ready[place] = stages.leave_buffer(ready[place]) else idle
   }
 
   for i, place in @tails[inbox] {
-    invariant every other: Int { stages.phase(other) is not :due | :sent }
     invariant lists_ready(stages, ready, ready.size)
-    invariant lists_tails(
-      stages,
-      at_switch,
-      @tails[at_switch],
-      @tails[at_switch].size,
-      ready,
-      ready.size,
-    )
     invariant lists_tails(stages, inbox, @tails[inbox], i, ready, ready.size)
-    invariant lists_tails(stages, outbox, @tails[outbox], 0, ready, ready.size)
 
     ready[place] = stages.leave_inbox(ready[place]) else idle
   }
 
   for i, place in @tails[outbox] {
-    invariant every other: Int { stages.phase(other) is not :due | :sent }
-    invariant lists_ready(stages, ready, ready.size)
     invariant lists_tails(
       stages,
       at_switch,
