@@ -1,4 +1,6 @@
 // Prints the tables. They can run to gigabytes, so a line is put together from ready-made pieces.
+part proofs/printing
+
 import file_changes
 import io
 import ./fabric { Fabric }
@@ -10,10 +12,6 @@ const piece_size = 32
 // A short text, padded so that copying it is one instruction. The next piece overwrites the
 // padding. A text that doesn't fit has a size of 0.
 type Piece { bytes: [u8; piece_size] }
-
-spec fn Piece.spells(self, text: [u8]) -> Bool {
-  @size() < piece_size and @bytes[..@size()] == text
-}
 
 fn Piece.new(text: Str) -> Piece {
   claim if text.size < piece_size { result.spells(text.bytes) } else { result.size() == 0 }
@@ -72,12 +70,6 @@ type Printer {
       and every id, column in @columns { is_band(@lanes[id], column.lanes, first) }
   }
 
-spec fn marks_wide_switches(is_wide: [Bool], columns: [Column]) -> Bool {
-  every column in columns {
-    every switch, high in column.high_exits { high == 0 or is_wide.get(switch) == true }
-  }
-}
-
 fn find_wide_switches(fabric: Fabric, columns: [Column]) -> List<Bool> {
   claim marks_wide_switches(result, columns)
 
@@ -109,10 +101,6 @@ fn Printer.new(fabric: Fabric, columns: [Column]) -> Printer {
   }
 }
 
-spec fn is_band(word: u64, bytes: [u8], first: Int) -> Bool {
-  every k in 0..band { u8.wrap(word >> (8 * k)) == (bytes.get(first + k) else 0) }
-}
-
 inline fn band_of(bytes: [u8], first: Size) -> u64 {
   claim is_band(result, bytes, first)
 
@@ -130,19 +118,11 @@ fn Printer.read_band(edit self, first: Size) {
 // `text` is longer than the table, whose size is `size`.
 type Page { text: List<u8> = [], size: Size = 0 }
 
-spec fn Page.holds(self, text: [u8]) -> Bool { @size <= @text.size and @text[..@size] == text }
-
 fn Page.add(edit self, text: [u8]) {
   claim old @size <= old @text.size and @holds((old @text)[..old @size] + text)
 
   @text[@size..@size + text.size].copy_from(text)
   @size += text.size
-}
-
-spec fn Printer.has_printed(self, page: Page, switch: Size, count: Int) -> Bool {
-  switch < @fabric.switches.size
-    and count <= @columns.size
-    and page.holds(table_up_to(@fabric, @columns, switch, count))
 }
 
 // Adds any host's line, if the switch has one for it.
@@ -161,20 +141,6 @@ fn Printer.add_line(self, switch: Size, id: Size, edit page: Page) {
 // What follows the port on every line, unless each line has a piece for its lane.
 fn Printer.line_end(self, switch: Size) -> Str {
   if not @has_hosts[switch] { "\n" } else if @has_lanes { "" } else { " lane 0\n" }
-}
-
-// Each exit's piece has its port and the end of the line, unless it's empty.
-spec fn Printer.has_ports(self, switch: Size, ports: [Piece; 256]) -> Bool {
-  switch < @is_wide.size
-    and switch < @has_hosts.size
-    and switch < @fabric.first_channel.size
-    and every exit, piece in ports {
-      piece.size() == 0
-        or (exit > 0
-          and not @is_wide[switch]
-          and @fabric.channels.get(@fabric.first_channel[switch] + exit - 1) is some(channel)
-          and piece.spells("{channel.port}{@line_end(switch)}".bytes))
-    }
 }
 
 fn Printer.port_pieces(self, switch: Size) -> [Piece; 256] {

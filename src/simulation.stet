@@ -70,11 +70,12 @@ type Network {
   // The shortcut is only taken where no two buffers share a link.
   claim if @stages.is_streaming { @lane_bits == 0 }
 
+spec fn Network.has_no_tails(self) -> Bool {
+  every places in @tails { places.is_empty() }
+}
+
 spec fn Network.is_between_ticks(self) -> Bool {
-  @trying.size == 0
-    and @moved.size == 0
-    and @starts.is_empty()
-    and every places in @tails { places.is_empty() }
+  @trying.size == 0 and @moved.size == 0 and @starts.is_empty() and @has_no_tails()
 }
 
 // Tests turn off `may_stream`, to compare the shortcut with the long way.

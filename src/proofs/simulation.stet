@@ -1,4 +1,5 @@
-// How the lists of a tick agree with the phases of the stages.
+// How the lists of a tick agree with the phases of the stages, and what holds of a route while it's
+// being found.
 part of simulation
 
 spec fn has_no_repeats(ids: [StageId], from: Int, to: Int) -> Bool {
@@ -64,6 +65,10 @@ spec fn Route.is_begun(self, setup: Setup) -> Bool {
   is_sent(setup, @sender, @receiver) and setup.fabric.hosts.get(@receiver)?.switch == @home
 }
 
+spec fn Route.is_at_sender(self, setup: Setup) -> Bool {
+  @is_begun(setup) and setup.fabric.hosts.get(@sender)?.switch == @switch
+}
+
 spec fn Route.is_right_so_far(self, setup: Setup) -> Bool {
   @is_begun(setup)
     and leads_to(setup, @sender, @receiver, @buffers, @switch)
@@ -78,5 +83,19 @@ spec fn Route.has_next_channel(self, setup: Setup) -> Bool {
 spec fn rises(places: [u32], from: Int, to: Int, limit: Int) -> Bool {
   0 <= from <= to <= places.size and every j in from..to {
     places[j] < limit and every i in from..j { places[i] < places[j] }
+  }
+}
+
+spec fn is_done_or_in(routes: [Route], i: Int, places: [u32], from: Int, to: Int) -> Bool {
+  0 <= i < routes.size
+    and 0 <= from
+    and to <= places.size
+    and (routes[i].switch == routes[i].home or any j in from..to { places[j] == i })
+}
+
+// Every route is right so far, and those that aren't done are among the first `count` unfinished.
+spec fn are_under_way(routes: [Route], setup: Setup, unfinished: [u32], count: Int) -> Bool {
+  every i, route in routes {
+    route.is_right_so_far(setup) and is_done_or_in(routes, i, unfinished, 0, count)
   }
 }

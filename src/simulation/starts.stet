@@ -27,9 +27,7 @@ fn Network.find_routes(edit self) {
   @routes.grow_to(@starts.size, Route {})
   edit routes = @routes[..@starts.size]
   for i, edit route in routes {
-    invariant every done in routes[..i] {
-      done.is_begun(setup) and setup.fabric.hosts.get(done.sender)?.switch == done.switch
-    }
+    invariant every done in routes[..i] { done.is_at_sender(setup) }
 
     sender = @starts[i].sender
     (route.sender, route.receiver) = (sender, @receivers[sender][@started[sender]])
@@ -40,17 +38,10 @@ fn Network.find_routes(edit self) {
 
   var unfinished = List<u32>.filled(routes.size, 0), count: Size = 0
   for i, edit route in routes {
-    invariant every later in i..routes.size {
-      routes[later].is_begun(setup)
-        and setup.fabric.hosts.get(routes[later].sender)?.switch == routes[later].switch
-    }
-
+    invariant every later in i..routes.size { routes[later].is_at_sender(setup) }
+    invariant every done in 0..i { routes[done].is_right_so_far(setup) }
     invariant rises(unfinished, 0, count, i)
-    invariant every done in 0..i {
-      routes[done].is_right_so_far(setup)
-        and (routes[done].switch == routes[done].home
-          or any j in 0..count { unfinished[j] == done })
-    }
+    invariant every done in 0..i { is_done_or_in(routes, done, unfinished, 0, count) }
 
     column = @columns[route.receiver]
     column.exits.prefetch(route.switch)
@@ -63,18 +54,11 @@ fn Network.find_routes(edit self) {
 
   while count > 0 {
     invariant rises(unfinished, 0, count, routes.size)
-    invariant every route in routes { route.is_right_so_far(setup) }
-    invariant every i, route in routes {
-      route.switch == route.home or any j in 0..count { unfinished[j] == i }
-    }
+    invariant are_under_way(routes, setup, unfinished, count)
 
     round = replace(edit count, 0)
     for place, i in unfinished[..round] {
-      invariant every each in routes { each.is_right_so_far(setup) }
-      invariant every k, each in routes {
-        each.switch == each.home or any j in 0..round { unfinished[j] == k }
-      }
-
+      invariant are_under_way(routes, setup, unfinished, round)
       invariant every j in 0..place { routes[unfinished[j]].has_next_channel(setup) }
 
       edit route = routes[i]
@@ -83,18 +67,14 @@ fn Network.find_routes(edit self) {
     }
 
     for place in 0..round {
-      invariant count <= place and rises(unfinished, place, round, routes.size)
-      invariant rises(
-        unfinished,
-        0,
-        count,
-        if place < round { Int(unfinished[place]) } else { routes.size },
-      )
+      spec next = if place < round { Int(unfinished[place]) } else { routes.size }
+
+      invariant count <= place and rises(unfinished, 0, count, next)
+      invariant rises(unfinished, place, round, routes.size)
       invariant every each in routes { each.is_right_so_far(setup) }
-      invariant every k, each in routes {
-        each.switch == each.home
-          or (any j in 0..count { unfinished[j] == k })
-          or any j in place..round { unfinished[j] == k }
+      invariant every k in 0..routes.size {
+        is_done_or_in(routes, k, unfinished, 0, count)
+          or is_done_or_in(routes, k, unfinished, place, round)
       }
 
       invariant every j in place..round { routes[unfinished[j]].has_next_channel(setup) }
@@ -111,9 +91,7 @@ fn Network.find_routes(edit self) {
 }
 
 fn Network.start_packets(edit self) {
-  proved require @trying.size == 0
-    and @moved.size == 0
-    and every places in @tails { places.is_empty() }
+  proved require @trying.size == 0 and @moved.size == 0 and @has_no_tails()
   claim @is_between_ticks()
 
   @find_routes()

@@ -37,10 +37,7 @@ fn Network.tick(edit self) {
 // A stage whose link is busy stays ready, and one that gets a flit while it's empty becomes so.
 simd fn Network.send(edit self) {
   proved require not @stages.is_streaming
-  proved require @ready.size == 0
-    and @moved.size == 0
-    and @starts.is_empty()
-    and every places in @tails { places.is_empty() }
+  proved require @ready.size == 0 and @moved.size == 0 and @starts.is_empty() and @has_no_tails()
   claim @trying.size == 0
 
   (now, lane_bits, count) = (@outcome.ticks, @lane_bits, @trying.size)
@@ -89,10 +86,7 @@ simd fn Network.send(edit self) {
 // any use of the link. That could only change who goes next, and a test compares the two by ticks.
 fn Network.send_streams(edit self) {
   proved require @stages.is_streaming
-  proved require @ready.size == 0
-    and @moved.size == 0
-    and @starts.is_empty()
-    and every places in @tails { places.is_empty() }
+  proved require @ready.size == 0 and @moved.size == 0 and @starts.is_empty() and @has_no_tails()
   claim @trying.size == 0
 
   count = @trying.size
@@ -175,7 +169,7 @@ inline fn Network.depart(edit self, has_gaps: Bool) {
 // Deals with the stages that a last flit has left, a role at a time to save branches.
 fn Network.release_buffers(edit self) {
   proved require @trying.size == 0 and @moved.size == 0 and @starts.is_empty()
-  claim every places in @tails { places.is_empty() }
+  claim @has_no_tails()
 
   edit stages = @stages
   edit ready = @ready.ids[..@ready.size]
