@@ -58,6 +58,8 @@ type Network {
   claim every id: Int {
     if @stages.has(id) { is_route(@setup(), @stages.route_of(id)) }
   }
+  // What Stages proves is about packets and buffers of the sizes that were asked for.
+  claim @stages.flits == @settings.flits and @stages.depth == @settings.depth
   claim @homes == @fabric.hosts.map(host => host.switch)
   // Each stage that may move is in the list for its phase, once, and no other is.
   claim lists(@stages, :due, @trying.ids, 0, @trying.size)

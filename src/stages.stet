@@ -54,9 +54,9 @@ pub type Phase =
   | leaving  // The same, and it's known to be its packet's last.
 
 pub type Stages {
-  flits: u32,   // in each packet
-  depth: u32,   // of each buffer
-  full: State,  // the state of a buffer that has no more room
+  pub readonly flits: u32,  // in each packet
+  pub readonly depth: u32,  // of each buffer
+  full: State,              // the state of a buffer that has no more room
   // Whether a flit is sent whenever its packet has room for it, as it is if no links are shared.
   pub readonly is_streaming: Bool,
   buffers: Buffers,
@@ -169,7 +169,8 @@ pub fn Stages.new(
   is_streaming: Bool,
 ) -> Stages {
   proved require flits > 0 and depth > Int(is_streaming)
-  claim result.is_streaming == is_streaming and every id: Int { not result.has(id) }
+  claim result.flits == flits and result.depth == depth and result.is_streaming == is_streaming
+  claim every id: Int { not result.has(id) }
 
   Stages {
     flits,
