@@ -69,3 +69,15 @@ test "and when only some of a switch's exits take more than a byte" {
   plan.columns[7].set_exit(0, each(255, 256, 257))
   compare_with_plain(plan.fabric, plan.columns)
 }
+
+test "and with long names at switches that have no hosts, or can't reach them" {
+  short = samples.build(4, [0, 2, 3], [(0, 1), (1, 2)])
+  hosts = short.hosts.map(host => Host { ..host, name: host.name.repeat(20) })
+  cables = [(0, 1), (1, 2)].map(((a, b)) => Cable {
+    a: End { switch: u32(a), port: 8 },
+    b: End { switch: u32(b), port: 9 },
+  })
+
+  plan = samples.plan_for(Fabric(short.switches, hosts, cables))
+  compare_with_plain(plan.fabric, plan.columns)
+}

@@ -10,6 +10,7 @@ type Flaw =
   | wrong_route
   | no_such_route
   | moved_route
+  | no_such_source
   | other_refused
   | no_waits
 
@@ -36,10 +37,21 @@ test "a shortage with a flaw is not confirmed" {
     }
     :wrong_route => cycles[1].routes.fill(refused)
     :no_such_route => cycles[1].routes[place].destination = columns.size
+    :no_such_source => cycles[1].routes[place].source = 64
     :moved_route => columns[placed.destination].set_lane(placed.source, 0)
     :other_refused => refused.destination += 1
     :no_waits => cycles[1] = Cycle { chain: [0], routes: [] }
   }
 
   expect confirm(fabric, columns, refused, available, cycles) is none
+}
+
+// The ring has 10 channels, two from each switch. The first of switch 1 leads back to switch 0.
+test "a route that goes astray makes no turn" {
+  fabric = samples.ring(5)
+  expect makes_turn(fabric, [0, 3, no_channel, 6, 8], 0, 0, 3)
+  expect not makes_turn(fabric, [0, 3, no_channel, 6, 8], 1, 0, 3)
+  wanted = each(ChannelId(5), 10)
+  expect not makes_turn(fabric, [0, wanted, no_channel, 6, 8], 0, 0, wanted)
+  expect not makes_turn(fabric, [0, 2, no_channel, 6, 8], 0, 0, 3)
 }

@@ -1,11 +1,12 @@
 #!/usr/bin/env python3
-"""Checks the tables that the built program prints, knowing only the two text formats.
+"""Checks the tables and shortages that the built program prints, knowing only the text formats.
 
-The proofs start after the wiring is read and end before the tables are written. This covers both.
+It shares no code with the program or its claims, so it would notice a mistake that's in both.
 """
 import graphlib
 import os
 import pathlib
+import re
 import subprocess
 import sys
 
@@ -47,9 +48,33 @@ def reachable_from(start, far_end):
     return reached
 
 
+def audit_shortage(wiring, available, homes, far_end, ports, lanes):
+    """Routes and lanes don't depend on --lanes, so the full tables show what the report should."""
+    command = [os.environ["PROGRAM"], "--lanes", str(available)]
+    run = subprocess.run(command, input=wiring, text=True, capture_output=True)
+    assert (run.returncode, run.stdout) == (1, "")
+    heading, *sections = re.split(r"\nin lane \d+:", run.stderr)
+    refused = re.search(r"the route from (\S+) to (\S+) closes", heading).groups()
+    assert lanes[refused] == available == len(sections)
+    for lane, section in enumerate(sections):
+        waits = re.findall(r"(\S+) waits for (\S+) on the route from (\S+) to (\S+)", section)
+        assert refused in [wait[2:] for wait in waits]
+        for (held, wanted, source, host), following in zip(waits, waits[1:] + waits[:1]):
+            assert wanted == following[0]
+            assert source in homes.values()
+            assert (source, host) == refused or lanes[source, host] == lane
+            at, route = source, []
+            while at != host:
+                route.append(f"{ports[at, host]}->{far_end[ports[at, host]]}")
+                at = far_end[ports[at, host]]
+            assert (held, wanted) in zip(route, route[1:])
+
+
 def audit(shape):
     wiring = subprocess.check_output([sys.executable, GENERATE, *shape.split()], text=True)
     tables = subprocess.check_output([os.environ["PROGRAM"]], input=wiring, text=True)
+    subprocess.run([os.environ["PROGRAM"], "--out", "tables"], input=wiring, text=True, check=True)
+    assert pathlib.Path("tables").read_text() == tables
     homes, far_end = read_wiring(wiring)
     ports, lanes = read_tables(tables)
     waits = graphlib.TopologicalSorter()
@@ -68,6 +93,8 @@ def audit(shape):
             for held, wanted in zip(route, route[1:]):
                 waits.add((held, lane), (wanted, lane))
     waits.prepare()  # This raises an error if there's a cycle.
+    for available in range(1, max(lanes.values()) + 1):
+        audit_shortage(wiring, available, homes, far_end, ports, lanes)
 
 
 for shape in ["torus 8 2 5", "torus 8 2 45", "torus 4 3 10", "fat-tree 8 0", "fat-tree 8 35"]:
