@@ -12,6 +12,8 @@
 4. If the lanes don't suffice, I'm told so, I'm shown a cycle that the routes really make, and I get no tables.
 5. Pieces of different packets never mix within one lane.
 6. Every simulated packet reaches the host that it was sent to, once, whole and in order.
+7. A simulated packet keeps to the route and the lane that the tables give it, and never overfills a buffer.
+8. Accepted tables use no more lanes than I have.
 
 ## Other rules
 - A route is never made longer, or moved, to save a lane. So the routes and their lanes don't depend on `--lanes`, and a large value shows how many they need.

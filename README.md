@@ -53,20 +53,30 @@ Each switch has a line for each host that it can reach, with the port to forward
       bob port 1 lane 0
 
 ## How sure it is
-**Checked on every run, by a check that's proved never to pass bad tables.** They're only written if they pass it. src/promises.stet has the exact words.
-- They connect every pair of hosts that working cables join, by working cables alone.
-- They have no cycle of buffer dependencies, and use no more lanes than you have.
+src/promises.stet and src/format.stet have the exact words for the tables and the two formats, and src/stages.stet and src/simulation/routes.stet for the simulation. A proof says that nothing wrong is produced. That a run ends, and doesn't panic, is only tested.
 
-**Proved.** In the simulation, a lane's buffer is only given to a packet while it's free, and stays taken until it's given back. That a packet's pieces only enter the buffers that it holds, and so never mix with another's, is only tested.
+**Checked on every run, by checks that are proved never to pass a bad answer.**
+- Tables are only written if they connect every pair of hosts that working cables join. Following their ports from switch to switch takes a packet to the host itself.
+- They have no cycle of buffer dependencies, and use no lane past `--lanes`.
+- A shortage of lanes is only reported with a real cycle for each lane. Each wait in it is made by the refused route, or by an earlier one in that lane. So with the earlier routes where they are, no choice of lanes for the rest would have done. No tables are written after that.
 
-**Checked at run time.** Each simulated packet's route ends at its receiver, which gets as many flits as were sent, and every packet arrives. Each wait in the cycles of a lane shortage is traced to a route that makes it.
+**Proved.**
+- If a wiring is read, the hosts and cables that are used are just those whose lines don't say `failed`. None of them is in a failed cable's port, or shares a port with another.
+- The text of each switch's table has just the ports and lanes that were checked.
+- The lane chooser never takes more lanes than you have. This relies on one check at run time: that each bank of four lanes is the right one when it comes back from the other cores.
+- In the simulation, pieces of different packets never mix in a lane, and no buffer overflows. A piece only enters a buffer that its packet holds, and none is lost, repeated or overtaken. A packet only leaves its last buffer when its receiver has every piece.
+- That holds for the shortcut for one lane too, whose packets are proved to move without gaps.
+- A simulated packet follows the tables to its receiver, and keeps to the lane that they give it. The extra run of `--compare` keeps to lane 0.
+
+**Checked at run time.** As many simulated packets arrive as were to be sent.
 
 **Only tested.**
-- Reading the wiring, which includes leaving out the failed cables, and printing the tables. test/audit.py checks the printed tables against the wiring with code of its own.
-- That the routes are shortest and balanced, and the same as those of the plain version in src/plain/, and that the tables which it builds do pass the check.
-- The incremental cycle check (src/acyclic.stet) and the choice of lanes, against plainer versions, down to ones that search from scratch.
+- That a valid wiring is read and not refused, and that the tables and shortages which are found do pass their checks.
+- That the text reaches its file or stream, and that a plain `--out` file gets every switch's table, in order. The report's wording, including that of a shortage, is only tested too. test/audit.py checks the printed tables and shortages against the wiring, with code of its own.
+- That the routes are shortest and balanced, and the same as those of the plain version in src/plain/.
+- The incremental cycle check (src/acyclic.stet), and that each route takes the first lane that it fits in. They're compared with plainer versions, down to ones that search from scratch.
 - That the tables don't depend on which cores finish their work first.
-- The simulation's timing, and that it finds a freeze when there is one. It counts the flits in each buffer, and has to give the same outcome as the plain version in src/plain/. That one carries each flit and checks it on arrival, and its buffers are proved never to mix packets or overflow.
+- That the simulation sends each packet once, that a cable carries one flit a tick, who goes first, and that it finds a freeze when there is one. It has to give the same outcome as the plain version in src/plain/, which carries each flit's contents where the real one only counts. The shortcut for one lane is also compared with the long way, tick by tick.
 
 ## Size
 These are whole runs with `--out` on four cores of a shared machine, with 3% of the cables failed. The times vary by a third either way.
