@@ -199,15 +199,12 @@ inline fn Printer.add_pieces(
     line[start_size..start_size + piece_size].copy_from(ports[exit].bytes)
     var size = start_size + port_size
     prove line[..size] == @starts[id].bytes + ports[exit].bytes[..port_size]
-    spec head = line[..size]
     if shows_lanes {
       lane = u8.wrap(lanes[id] >> shift)
       line[size..size + piece_size].copy_from(lane_pieces[lane].bytes)
       size += lane_pieces[lane].size()
-      prove line[..size] == head + " lane {lane}\n".bytes
     }
 
-    prove line[..size] == line_for(@fabric, @columns[id], @fabric.hosts[id], switch)
     prove text[..at + size] == before + line_for(@fabric, @columns[id], @fabric.hosts[id], switch)
 
     at += size

@@ -119,12 +119,6 @@ proof fn no_lane_will_do(fabric: Fabric, columns: [Column], refused: Route, cycl
   } by {
     lane = finished[refused.destination].lane_at(refused.source)
     Cycle { chain, routes } = cycles[lane]
-    prove every i in 1..chain.size {
-      waits_for(fabric, finished, lane, chain[i - 1], chain[i])
-    } by {
-      prove makes_wait(fabric, columns, routes[i - 1], chain[i - 1], chain[i])
-    }
-
-    prove is_cycle(fabric, finished, lane, chain)
+    prove every i in 1..chain.size { waits_for(fabric, finished, lane, chain[i - 1], chain[i]) }
   }
 }

@@ -98,6 +98,8 @@ fn Network.send_streams(edit self) {
   for i in 0..count {
     invariant every other: Int { stages.phase(other) is not :leaving }
     invariant lists(stages, :due, trying, i, count)
+
+    // Each stage that has sent a flit is to depart once.
     invariant lists(stages, :sent, moved, 0, moved_size)
     invariant lists_ready(stages, ready, ready_size)
 
@@ -117,10 +119,7 @@ fn Network.send_streams(edit self) {
     }
   }
 
-  spec sent = stages
   for id in ready[..ready_size] {
-    invariant every other: Int { stages.phase(other) == sent.phase(other) }
-
     stages.settle(id - 1)
     stages.prefetch_buffer(id)
   }
@@ -202,6 +201,8 @@ fn Network.release_buffers(edit self) {
     )
     invariant lists_tails(stages, inbox, @tails[inbox], @tails[inbox].size, ready, ready.size)
     invariant lists_tails(stages, outbox, @tails[outbox], i, ready, ready.size)
+
+    // A host's next packet takes over the place of its last.
     invariant keeps_places(@starts, 0, ready, ready.size)
 
     id = replace(edit ready[place], idle)
