@@ -24,7 +24,7 @@
 - Switches and hosts share one set of names. A name has no space, colon, `#` or control character.
 - A port holds one cable, even if that cable has failed. Parallel cables are allowed, and so is one from a switch to itself, which is never used.
 - A wiring with no hosts is refused, so that an empty pipe can't replace good tables.
-- `--out` is replaced whole or not at all, and may not be the file that's named as WIRING.
+- `--out` is replaced whole or not at all, and may not be the wiring. A pipe doesn't name its file, so any file that has just the bytes that were read counts as the wiring, even a copy.
 - No tables appear until the simulation has ended. A hidden draft of `--out` is written beside it meanwhile, and if the run is killed, the next save removes that draft.
 - The report's line on the routes appears once the lanes are chosen, and the rest when the simulation has ended.
 - In the simulation, each host sends its packets as fast as it can, to random other hosts that it can reach. A packet's time counts from when its first flit leaves the host.

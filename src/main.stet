@@ -73,7 +73,7 @@ Options is cli.Cli { wiring as "WIRING", out as "-o --out FILE" }
 // The ways that a run can fail. Each one holds the message for the user.
 type Failure = bad_input(Text) | too_few_lanes(Text) | write_failed(Text)
 
-fn read_wiring(path: Path?) -> Wiring {
+fn read_wiring(path: Path?, out: Path?) -> Wiring {
   input = io.reader_or_stdin(path).read_all() catch e { fail Failure.bad_input("{e}") }
   cluster = wiring.parse(input) catch e {
     fail Failure.bad_input("line {e.number}: {e.problem.message}")
@@ -84,13 +84,22 @@ fn read_wiring(path: Path?) -> Wiring {
     fail Failure.bad_input("the wiring has no hosts")
   }
 
+  if out is some(target) and is_wiring(target, path, input) {
+    fail Failure.bad_input("--out would overwrite the wiring")
+  }
+
   cluster
 }
 
-fn refuse_to_overwrite(source: Path?, out: Path?) {
-  (some(read_from), some(write_to)) = (source, out) else return
-  is_same = io.is_same_file(read_from, write_to) catch e { fail Failure.bad_input("{e}") }
-  if is_same { fail Failure.bad_input("--out would overwrite the wiring") }
+// A pipe doesn't say which file it was filled from, so the wiring is also known by its contents.
+fn is_wiring(out: Path, source: Path?, input: [u8]) -> Bool {
+  {
+    if source is some(path) and io.is_same_file(path, out) { return true }
+    stat = io.stat(out) else return false
+    stat.kind is :file and stat.size == input.size and io.read(out) == input
+  } catch e {
+    fail Failure.write_failed("{e}")
+  }
 }
 
 // Tables that haven't been through the final check yet.
@@ -196,10 +205,8 @@ fn simulate_and_print(draft: Draft, options: Options, out: Path?) {
 }
 
 fn run(options: Options) {
-  source = options.wiring?.path()
   out = options.out?.path()
-  cluster = read_wiring(source)
-  refuse_to_overwrite(source, out)
+  cluster = read_wiring(options.wiring?.path(), out)
   io.print_error(report.describe_wiring(cluster))
 
   draft = draft_tables(cluster.fabric, options.lanes)
@@ -210,7 +217,7 @@ fn run(options: Options) {
     if out is some(path) and save_while_simulating(draft, options, path) { return }
     simulate_and_print(draft, options, out)
   } catch e {
-    fail Failure.write_failed("couldn't write the tables: {e}")
+    fail Failure.write_failed("{e}")
   }
 }
 
@@ -224,7 +231,7 @@ fn main() -> u8 {
     return match failure {
       :too_few_lanes(message) => report_error(1, message)
       :bad_input(message) => report_error(2, message)
-      :write_failed(message) => report_error(3, message)
+      :write_failed(message) => report_error(3, "couldn't write the tables: {message}")
     }
   }
 
