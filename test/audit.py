@@ -48,6 +48,16 @@ def reachable_from(start, far_end):
     return reached
 
 
+def follow(source, host, ports, far_end):
+    """Returns the ports that a packet leaves by."""
+    at, route = source, []
+    while at != host:
+        assert ports[at, host] not in route, "the route loops"
+        route.append(ports[at, host])
+        at = far_end[route[-1]]  # A failed cable has no far end.
+    return route
+
+
 def audit_shortage(wiring, available, homes, far_end, ports, lanes):
     """Routes and lanes don't depend on --lanes, so the full tables show what the report should."""
     command = [os.environ["PROGRAM"], "--lanes", str(available)]
@@ -63,11 +73,39 @@ def audit_shortage(wiring, available, homes, far_end, ports, lanes):
             assert wanted == following[0]
             assert source in homes.values()
             assert (source, host) == refused or lanes[source, host] == lane
-            at, route = source, []
-            while at != host:
-                route.append(f"{ports[at, host]}->{far_end[ports[at, host]]}")
-                at = far_end[ports[at, host]]
+            route = [f"{port}->{far_end[port]}" for port in follow(source, host, ports, far_end)]
             assert (held, wanted) in zip(route, route[1:])
+
+
+def has_cycle(routes):
+    waits = graphlib.TopologicalSorter()
+    for route in routes:
+        for held, wanted in zip(route, route[1:]):
+            waits.add(held, wanted)
+    try:
+        waits.prepare()
+    except graphlib.CycleError:
+        return True
+    return False
+
+
+def audit_needless_shortage():
+    """These routes fit in two lanes, but not in the order that the program places them."""
+    pairs = [(i, (i + 1) % 12) for i in range(12)] + [(0, 3), (1, 7)]
+    wiring = "".join(f"switch s{i}\nhost h{i} s{i}:0\n" for i in range(12))
+    for i, (a, b) in enumerate(pairs):
+        wiring += f"cable s{a}:{2 * i + 1} s{b}:{2 * i + 2}\n"
+    _, far_end = read_wiring(wiring)
+    tables = subprocess.check_output([os.environ["PROGRAM"]], input=wiring, text=True)
+    ports, _ = read_tables(tables)
+    first, second = [], []
+    for route in sorted(follow(source, host, ports, far_end) for source, host in ports):
+        (second if has_cycle(first + [route]) else first).append(route)
+    assert not has_cycle(first) and not has_cycle(second)
+
+    command = [os.environ["PROGRAM"], "--lanes", "2"]
+    run = subprocess.run(command, input=wiring, text=True, capture_output=True)
+    assert run.returncode == 1 and "don't fit" not in run.stderr, run.stderr
 
 
 def audit(shape):
@@ -84,12 +122,8 @@ def audit(shape):
             assert ((source, host) in ports) == (host in reachable), (source, host)
             if host not in reachable:
                 continue
-            lane, at, route = lanes[source, host], source, []
+            lane, route = lanes[source, host], follow(source, host, ports, far_end)
             assert 0 <= lane < 8
-            while at != host:
-                assert ports[at, host] not in route, "the route loops"
-                route.append(ports[at, host])
-                at = far_end[route[-1]]  # A failed cable has no far end.
             for held, wanted in zip(route, route[1:]):
                 waits.add((held, lane), (wanted, lane))
     waits.prepare()  # This raises an error if there's a cycle.
@@ -99,3 +133,4 @@ def audit(shape):
 
 for shape in ["torus 8 2 5", "torus 8 2 45", "torus 4 3 10", "fat-tree 8 0", "fat-tree 8 35"]:
     audit(shape)
+audit_needless_shortage()
