@@ -66,6 +66,13 @@ def audit_shortage(wiring, available, homes, far_end, ports, lanes):
     heading, *sections = re.split(r"\nin lane \d+:", run.stderr)
     refused = re.search(r"the route from (\S+) to (\S+) closes", heading).groups()
     assert lanes[refused] == available == len(sections)
+
+    # The cycles only rule out one assignment of the earlier routes, and just one lane has no other.
+    verdict = f"couldn't fit these routes in {available} lanes, but didn't try every assignment"
+    if available == 1:
+        verdict = "these routes don't fit in 1 lane"
+    assert run.stderr.splitlines()[-1] == f"cluster-routes: {verdict}", run.stderr
+
     for lane, section in enumerate(sections):
         waits = re.findall(r"(\S+) waits for (\S+) on the route from (\S+) to (\S+)", section)
         assert refused in [wait[2:] for wait in waits]
