@@ -1,7 +1,7 @@
 # Notes
 
 ## Open questions
-- **What does "the lanes don't suffice" mean?** Finding the fewest lanes for a set of routes is NP-complete. We take it to mean that a route fits in no lane beside the routes that were placed before it. A cleverer assignment, or longer routes, might still have fitted.
+- **What does "the lanes don't suffice" mean?** Finding the fewest lanes for a set of routes is NP-complete. We take it to mean that a route fits in no lane beside the routes that were placed before it. Longer routes might still have fitted, and so might a cleverer assignment, as the report says. That does happen: a slow search that reorders the same routes fits `torus 8 2 5` in 4 lanes where we take 5, and `torus 6 3 3` in 9 where we take 10. Should the command search like that before it gives up? The lanes would then depend on `--lanes`.
 - **What should happen when the damage splits the cluster?** We accept tables for each part, warn, and exit with 0, since the spec only asks for reachable pairs.
 - **Which file formats?** The spec names none, so the wiring and the tables are plain text of our own.
 

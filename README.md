@@ -26,6 +26,8 @@ A *channel* is one direction of a cable between switches, and `a:3->e` is the on
       b:3->a waits for a:3->e on the route from b to ed
     cluster-routes: these routes don't fit in 1 lane
 
+With more than one lane, a shortage means that the command found no way to fit the routes. It never moves a route that it has placed, so there may still be one.
+
 For something larger, try a torus of 8 by 8 switches with 5% of its cables failed:
 
     $ python3 examples/generate.py torus 8 2 5 | tmp/main --compare --out tmp/tables

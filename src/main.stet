@@ -117,7 +117,7 @@ fn draft_tables(fabric: Fabric, available: LaneCount) -> Draft {
       confirmed = refusal.confirm(fabric, columns, refused, available, cycles)
         else panic("the shortage failed its final check")
       io.print_error(shortage.explain(confirmed))
-      fail Failure.too_few_lanes("these routes don't fit in {available.with_noun("lane")}")
+      fail Failure.too_few_lanes(shortage.verdict(confirmed))
     }
   }
 }

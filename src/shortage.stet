@@ -71,3 +71,10 @@ pub fn explain(shortage: Shortage) -> Text {
 
   text
 }
+
+// With more than one lane, the routes might have fitted if the earlier ones had been in others.
+pub fn verdict(shortage: Shortage) -> Text {
+  lanes = shortage.cycles.size
+  if lanes == 1 { return "these routes don't fit in 1 lane" }
+  "couldn't fit these routes in {lanes} lanes, but didn't try every assignment"
+}

@@ -1,7 +1,8 @@
 #!/bin/sh
 # Routes and simulates two damaged supercomputers on all cores: a fat tree of 1,620 switches and
 # 11,664 hosts, and a torus of 1,728 switches. The checksums and reports are those of the first
-# version of this program, whose routing, lanes and simulation were all plain and on one core.
+# version of this program, whose routing, lanes and simulation were all plain and on one core, apart
+# from the wording of a shortage's last line.
 set -eu
 
 generate="$(dirname "$0")/../examples/generate.py"
@@ -26,4 +27,4 @@ rm tables
 
 # With the default of 8 lanes, the report shows a cycle in each.
 "$PROGRAM" wiring 2> report && exit 1
-[ "$(cksum < report)" = "332020482 6726" ]
+[ "$(cksum < report)" = "3514544769 6762" ]
