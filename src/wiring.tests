@@ -36,6 +36,10 @@ test "lines may end with CR LF" {
   expect parse(sample.replace("\n", "\r\n")).fabric.channels == parse(sample).fabric.channels
 }
 
+test "the text may begin with a byte-order mark" {
+  expect parse("\u{feff}" + sample) == parse(sample)
+}
+
 fn problem_with(line: [u8]) -> Problem? {
   _ = parse(concat(["switch a\nhost ann a:1 failed\n", line])) catch bad {
     expect bad.number == 3
