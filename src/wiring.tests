@@ -40,6 +40,24 @@ test "the text may begin with a byte-order mark" {
   expect parse("\u{feff}" + sample) == parse(sample)
 }
 
+test "a wiring means the same however an editor lays it out and saves it" (seed: Int) {
+  var rng = random.new(seed), lines = List<Text>()
+  blanks: List<Text> = [" ", "\t", " \t  "]
+  for line in sample.lines() {
+    if rng.chance(0.2) { lines.push("") }
+    words = line.cut('#').0.words().list()
+    if words.is_empty() and rng.chance(0.5) { continue }
+
+    blank = blanks[rng.below(blanks.size)]
+    margin = blank.repeat(rng.below(2))
+    comment = if rng.chance(0.3) { "# café failed" } else { "" }
+    lines.push("{margin}{words.join(blank)}{margin}{comment}")
+  }
+
+  (mark, line_end) = (each("", "\u{feff}"), each("\n", "\r\n"))
+  expect parse("{mark}{lines.join(line_end)}{line_end.repeat(rng.below(3))}") == parse(sample)
+}
+
 fn problem_with(line: [u8]) -> Problem? {
   _ = parse(concat(["switch a\nhost ann a:1 failed\n", line])) catch bad {
     expect bad.number == 3
