@@ -21,6 +21,7 @@
 - Hosts on one switch share their route and lane to each destination. Switches are not destinations.
 - `--lanes` is at most 256, since a lane is stored in a byte.
 - A channel's load is the number of ordered pairs of hosts whose route crosses it.
+- The wiring is UTF-8. It may begin with a byte-order mark, and its lines end with LF or CR LF.
 - Switches and hosts share one set of names. A name has no space, colon, `#` or control character.
 - A port holds one cable, even if that cable has failed. Parallel cables are allowed, and so is one from a switch to itself, which is never used.
 - A wiring with no hosts is refused, so that an empty pipe can't replace good tables.

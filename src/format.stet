@@ -4,6 +4,11 @@ import ./fabric { Cable, End, Fabric, Host }
 import ./promises { port_for }
 import ./tables { Column }
 
+// A byte-order mark isn't part of the first line.
+pub spec fn lines_of(input: [u8]) -> [[u8]] {
+  (input.strip_prefix("\u{feff}".bytes) else input).parts('\n')
+}
+
 pub spec fn words_on(line: [u8]) -> [[u8]] { line.cut('#').0.word_list() }
 
 // The word is SWITCH:PORT for this end.
@@ -68,14 +73,14 @@ pub spec fn has_working_cables(lines: [[u8]], switches: [Text], cables: [Cable])
 
 // The fabric has just the hosts and cables of the lines that don't say `failed`.
 pub spec fn has_all_that_works(input: [u8], fabric: Fabric) -> Bool {
-  has_working_hosts(input.parts('\n'), fabric.switches, fabric.hosts) and any cables: List<Cable> {
-    has_working_cables(input.parts('\n'), fabric.switches, cables) and fabric.is_joined_by(cables)
+  has_working_hosts(lines_of(input), fabric.switches, fabric.hosts) and any cables: List<Cable> {
+    has_working_cables(lines_of(input), fabric.switches, cables) and fabric.is_joined_by(cables)
   }
 }
 
 // None of the fabric's hosts or channels is at a port of a failed cable.
 pub spec fn avoids_failed_ports(input: [u8], fabric: Fabric) -> Bool {
-  every line in input.parts('\n') {
+  every line in lines_of(input) {
     every word in failed_ports(line) {
       (every host in fabric.hosts { not names_end(word, fabric.switches, host.end()) })
         and every channel in fabric.channels {

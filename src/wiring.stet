@@ -44,6 +44,8 @@ type Reader {
   claim every host in @hosts { @is_used(host.end()) }
   claim every cable in @cables { @is_used(cable.a) and @is_used(cable.b) }
 
+const byte_order_mark = "\u{feff}"
+
 pub fn parse(input: [u8]) -> Wiring {
   claim if succeeds { has_all_that_works(input, result.fabric) }
   claim if succeeds { avoids_failed_ports(input, result.fabric) }
@@ -51,9 +53,10 @@ pub fn parse(input: [u8]) -> Wiring {
     has_unique_names(result.fabric.switches, result.fabric.hosts)
   }
 
+  text = input.strip_prefix(byte_order_mark) else input
   var reader = Reader {}, number = 0
-  spec lines = input.parts('\n')
-  for line in input.split('\n') {
+  spec lines = text.parts('\n')
+  for line in text.split('\n') {
     invariant 0 <= number <= lines.size and _rest.remaining() == lines[number..]
 
     // The reader has just what the lines so far describe.
