@@ -86,6 +86,12 @@ test "each mistake is reported with its line" {
   expect problem_with("cable a:0 a:4294967295") is none
 }
 
+test "a name can't have a space of any kind" {
+  space = each("\u{a0}", "\u{1680}", "\u{2003}", "\u{202f}", "\u{205f}", "\u{3000}")
+  expect problem_with(each("switch b{space}failed", "host ann{space} a:2")) == :bad_name
+  expect problem_with("host zoë-計算 a:2") is none
+}
+
 test "damaged input is read or refused, and never panics" (position: u16, new_byte: u8?) {
   var input = copy sample.bytes
   index = Int(position) % input.size
