@@ -13,7 +13,7 @@ pub data Wiring { fabric: Fabric, failed_cables: Int, unplugged_hosts: List<Text
 pub table Problem | message: Str {
   not_utf8        | "the line isn't UTF-8"
   unknown_line    | "expected 'switch NAME', 'host NAME SWITCH:PORT' or 'cable SWITCH:PORT SWITCH:PORT'"
-  bad_name        | "a name can't have a colon or a control character in it"
+  bad_name        | "a name can't have a space, a colon or a control character in it"
   repeated_name   | "that name is already taken"
   bad_end         | "expected SWITCH:PORT, with a port from 0 to 4294967295"
   unknown_switch  | "no earlier line declares that switch"
@@ -116,7 +116,7 @@ fn Reader.claim_name(edit self, name: Str) {
   claim if succeeds { not (old @names).has(name) and @names.has(name) }
 
   for letter in name.chars {
-    if letter == ':' or letter.is_unsafe_to_print() { fail Problem.bad_name }
+    if letter == ':' or letter.is_space() or letter.is_unsafe_to_print() { fail Problem.bad_name }
   }
 
   if not @names.add(name) { fail Problem.repeated_name }
