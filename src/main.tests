@@ -97,6 +97,22 @@ test "the ring's packets all arrive, where without lanes they'd freeze" with sce
   })
 }
 
+// The first flit crosses 2 cables, and the rest follow one a tick, or half as fast with room for
+// one.
+test "the simulation has the packets, buffers and seed that were asked for" with scenarios {
+  with_tool(() => {
+    (flits, (buffer, ticks_per_flit)) = (each(1, 7), each((1, 2), (3, 1)))
+    latency = 2 + (flits - 1) * ticks_per_flit
+    options = "--packets 1 --flits {flits} --buffer {buffer}"
+    result = run_command(options, input: "switch a\nhost ann a:1\nhost bob a:2")
+    expect result.stderr.lines().last()
+      == "simulation: 2 of 2 packets arrived in {latency + 1} ticks, taking {latency}.0 on average"
+
+    (usual, seeded) = (run_command("ring"), run_command("ring --seed 2"))
+    expect seeded.stdout == usual.stdout and seeded.stderr != usual.stderr
+  })
+}
+
 test "a cluster may have nothing to send" with scenarios {
   with_tool(() => {
     for result in [
