@@ -64,7 +64,7 @@ src/promises.stet and src/format.stet have the exact words for the tables and th
 
 **Proved.**
 - If a wiring is read, the hosts and cables that are used are just those whose lines don't say `failed`. None of them is in a failed cable's port, or shares a port with another.
-- The text of each switch's table has just the ports and lanes that were checked.
+- The text of each switch's table has just the ports and lanes of the tables that passed those checks.
 - The lane chooser never takes more lanes than you have. This relies on one check at run time: that each bank of four lanes is the right one when it comes back from the other cores.
 - In the simulation, pieces of different packets never mix in a lane, and no buffer overflows. A piece only enters a buffer that its packet holds, and none is lost, repeated or overtaken. A packet only leaves its last buffer when its receiver has every piece.
 - That holds for the shortcut for one lane too, whose packets are proved to move without gaps.
@@ -75,6 +75,8 @@ src/promises.stet and src/format.stet have the exact words for the tables and th
 **Only tested.**
 - That a valid wiring is read and not refused, and that the tables and shortages which are found do pass their checks.
 - That the text reaches its file or stream, and that a plain `--out` file gets every switch's table, in order. The report's wording, including that of a shortage, is only tested too. test/audit.py checks the printed tables and shortages against the wiring, with code of its own.
+- The lines of a table that no packet between hosts uses, which the checks don't look at.
+- That `--out` doesn't replace the wiring, and that the simulation gets the options that you gave.
 - That the routes are shortest and balanced, and the same as those of the plain version in src/plain/.
 - The incremental cycle check (src/acyclic.stet), and that each route takes the first lane that it fits in. They're compared with plainer versions, down to ones that search from scratch.
 - That the tables don't depend on which cores finish their work first.
