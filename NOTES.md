@@ -1,24 +1,32 @@
 # Notes
 
 ## Open questions
-- **What does "the lanes don't suffice" mean?** Finding the fewest lanes for a set of routes is NP-complete. We take it to mean that a route fits in no lane beside the routes that were placed before it. Longer routes might still have fitted, and so might a cleverer assignment, as the report says. That does happen: a slow search that reorders the same routes fits `torus 8 2 5` in 4 lanes where we take 5, and `torus 6 3 3` in 9 where we take 10. Should the command search like that before it gives up? The lanes would then depend on `--lanes`.
-- **What should happen when the damage splits the cluster?** We accept tables for each part, warn, and exit with 0, since the spec only asks for reachable pairs.
-- **Should a wiring have to show where it ends?** One that was cut short, as by a generator that died, is taken as whole. Tables for the part that's left then replace the old ones, with exit code 0. If the cut falls just before a `failed`, as in `head -c -8 examples/ring.txt`, they use the failed cable. Requiring a last line such as `end` would catch every cut, and requiring a final newline would catch those within a line, but either would refuse wirings that are read today.
-- **Should `--packets` and `--flits` have a limit?** They have none below 2^32. The time grows with both, and too many packets run out of memory, with exit code 102 or a kill by the system. The old tables are kept.
-- **Which file formats?** The spec names none, so the wiring and the tables are plain text of our own.
+- **Should it be "1 of 20 routes is longer"?** Elsewhere in the report only the noun after a number changes with it. So the line on detours always says "are longer", and a script can match one form.
 
 ## Rules that must always hold
 1. If working cables join two hosts, accepted tables take a packet from one to the other.
 2. Accepted tables can't freeze the network: their buffers never wait on each other in a circle.
 3. No route uses a failed cable.
-4. If the lanes don't suffice, I'm told so, I'm shown a cycle that the routes really make, and I get no tables.
+4. If the lanes don't suffice for the shortest routes, and I've allowed no detours or too short ones, I'm told so, I'm shown a cycle that those routes really make, and I get no tables.
 5. Pieces of different packets never mix within one lane.
 6. Every simulated packet reaches the host that it was sent to, once, whole and in order.
 7. A simulated packet keeps to the route and the lane that the tables give it, and never overfills a buffer.
 8. Accepted tables use no more lanes than I have.
+9. With `--detour` and no `--max-extra`, every valid wiring gets tables, in any number of lanes. Rules 1, 2, 3 and 8 hold for tables with detours too.
+10. No accepted route is more than `--max-extra` cables longer than the shortest, and the report never understates a detour.
 
 ## Other rules
-- A route is never made longer, or moved, to save a lane. So the routes and their lanes don't depend on `--lanes`, and a large value shows how many they need.
+- First fit decides whether the lanes suffice: they don't if a shortest route fits in no lane beside those placed before it. There's no slow search for a better assignment.
+- Without `--detour`, a route is never made longer, or moved, to save a lane. So the routes and their lanes don't depend on `--lanes`, and a large value shows how many they need.
+- `--detour` changes no table if the lanes suffice. Otherwise any route may move, and the tables depend only on the wiring and `--lanes`. `--max-extra` never changes them.
+- With detours and 8 lanes, the busiest channel carries at most 1,800 on `torus 6 3 3`, 7,000 on `torus 8 3 3` and 60,000 on `torus 12 3 3`, and the average load rises by 10% at most. The last takes under ten seconds, in 8 lanes or in one.
+- On a plain ring with a host at each switch, in one lane, the worst detour is the least possible.
+- The line on detours counts ordered pairs of different hosts that working cables join, even two on one switch. It names the pair with the most extra cables. A tie goes to the sender that's listed first, and then to the receiver.
+- A run that `--max-extra` refuses reports the load and the cycles of the shortest routes, and has no line on detours.
+- Without `--detour`, a shortage suggests it, on the line before the last.
+- A cluster that the damage has split gets tables for each part, a warning and exit code 0, with `--detour` too.
+- The wiring has no end marker, so one that's cut short is taken as whole.
+- `--packets` and `--flits` have no cap below 2^32. Too many packets run out of memory, and the old tables are kept.
 - The same wiring and options always give the same tables and report, on any number of cores. `--seed` only changes the simulation.
 - Hosts on one switch share their route and lane to each destination. Switches are not destinations.
 - `--lanes` is at most 256, since a lane is stored in a byte.
