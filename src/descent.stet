@@ -72,6 +72,19 @@ inline fn search(fabric: Fabric, home: SwitchId, is_sparse: Bool) -> Descent {
 // Returns the switches that are two or more hops from home, nearest first.
 pub fn Descent.far(self) -> List<SwitchId> { @order[@level_ends[min(1, @level_ends.size - 1)]..] }
 
+pub const no_way: u32 = u32.max_value()
+
+// Returns the fewest hops from each switch to home, or `no_way`.
+pub fn Descent.distances(self) -> List<u32> {
+  var distances = List.filled(@places.size, no_way), start: Place = 0
+  for hops, end in @level_ends {
+    for switch in @order[start..end] { distances[switch] = u32(hops) }
+    start = end
+  }
+
+  distances
+}
+
 pub const tile_width = 16
 
 // Up to `tile_width` switches at one distance from home, from place `first` on.
