@@ -70,6 +70,14 @@ pub fn dense(seed: Int) -> Fabric {
   build(width * tiers, List.filled_by(24, _ => rng.below(min(width, 6))), pairs)
 }
 
+// Cables at random, about three to a switch, so that it has long cycles and no symmetry.
+pub fn tangle(seed: Int) -> Fabric {
+  var rng = random.new(seed)
+  size = 10 + rng.below(30)
+  pairs = List.filled_by(size * 3 / 2, i => (i % size, rng.below(size)))
+  build(size, List.filled_by(size, _ => rng.below(size)), pairs)
+}
+
 // Returns the channels that a packet takes from a switch.
 pub fn follow(fabric: Fabric, column: Column, start: Int) -> List<Int> {
   next = column.next(fabric)

@@ -1,0 +1,51 @@
+import ./acceptance
+import ./planning
+import ./samples
+
+// Returns the lanes that are used.
+fn check(fabric: Fabric, available: LaneCount, preference: Preference) -> Size {
+  plan = planning.plan(fabric, available)
+  Rerouted { columns, load, ranks } =
+    reroute_by(fabric, plan.columns, plan.load, available, preference)
+  expect acceptance.accept(fabric, columns, ranks) is not none and ranks.size <= available
+
+  // The final check leaves out the switches with no hosts.
+  islands = fabric.islands()
+  var crossings = List.filled(fabric.channels.size, 0), lanes = Set.of([Lane(0)])
+  for id, host in fabric.hosts {
+    for switch, island in islands {
+      last = samples.follow(fabric, columns[id], switch).last()
+      end = last.map(channel => Int(fabric.channels[channel].to)) else switch
+      expect end == if island == islands[host.switch] { Int(host.switch) } else { switch }
+    }
+
+    for sender in fabric.hosts {
+      lanes.add(columns[id].lane(sender.switch))
+      for channel in samples.follow(fabric, columns[id], sender.switch) { crossings[channel] += 1 }
+    }
+  }
+
+  expect load == crossings and lanes.size == ranks.size
+  ranks.size
+}
+
+test "any cluster fits in any number of lanes, with its load and lanes counted right" (seed: Int) {
+  fabric = each(samples.damaged(seed), samples.dense(seed))
+  _ = check(fabric, each(1, 2, 3, 256), each(Preference.all))
+}
+
+test "so does one where many switches get stranded" (seed: Int) {
+  _ = check(samples.tangle(seed), each(1, 2, 5), each(Preference.all))
+}
+
+test "so do a torus, and a switch with more exits than a byte can count" {
+  (available, preference) = (each(1, 2, 4), each(Preference.all))
+  expect check(samples.torus(10), available, preference) == available
+  expect check(samples.bundle(300), available, preference) == 1
+}
+
+test "an empty lane gives its number to the next" {
+  var columns: List<Column> = [Column { lanes: [5, 0] }, Column {}, Column { lanes: [2, 5] }]
+  expect close_gaps(edit columns) == [0, 2, 5]
+  expect columns.map(column => column.lanes) == [[2, 0], [], [1, 2]]
+}
