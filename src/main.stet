@@ -6,6 +6,7 @@ import file_details
 import io
 import system
 import ./acceptance { Accepted }
+import ./detours
 import ./fabric { Fabric }
 import ./format
 import ./lanes { LaneCount }
@@ -14,6 +15,7 @@ import ./printing
 import ./promises
 import ./refusal
 import ./report
+import ./rerouting
 import ./shortage
 import ./simulation { Positive, Settings }
 import ./tables { Column }
@@ -61,6 +63,7 @@ data Options {
   wiring: cli.File?,     // the switches, hosts and cables (standard input if it's left out)
   out: cli.File?,        // where to write the tables, in place of standard output
   lanes: LaneCount = 8,  // how many virtual lanes each cable has
+  detour: Bool,          // if the lanes run out, move or lengthen routes until they fit
   packets: u32 = 32,     // how many packets each host sends in the simulation
   flits: Positive = 16,  // how many pieces each packet has
   buffer: Positive = 2,  // how many pieces each lane's buffer holds
@@ -105,18 +108,35 @@ fn is_wiring(out: Path, source: Path?, input: [u8]) -> Bool {
 // Tables that haven't been through the final check yet.
 type Draft { fabric: read Fabric, columns: List<Column>, ranks: List<List<Int>> }
 
-fn draft_tables(fabric: Fabric, available: LaneCount) -> Draft {
-  claim if succeeds { result.fabric == fabric and result.ranks.size <= available }
+fn draft_tables(fabric: Fabric, options: Options) -> Draft {
+  claim if succeeds {
+    result.fabric == fabric and result.ranks.size <= options.lanes
+  }
 
-  Plan { columns, load, lanes } = take planning.plan(fabric, available)
-  io.print_error(report.describe_load(load))
+  Plan { columns, load, lanes } = take planning.plan(fabric, options.lanes)
   match take lanes {
-    :suffice(ranks) => Draft { fabric, columns, ranks }
+    :suffice(ranks) => {
+      io.print_error(report.describe_load(load))
+      if options.detour {
+        io.print_error(report.describe_detours(fabric, detours.measure(fabric, columns)))
+      }
+
+      Draft { fabric, columns, ranks }
+    }
     :fall_short(refused) => {
-      cycles = shortage.find_cycles(fabric, columns, refused, available)
-      confirmed = refusal.confirm(fabric, columns, refused, available, cycles)
+      if options.detour {
+        moved = rerouting.reroute(fabric, columns, load, options.lanes)
+        io.print_error(report.describe_load(moved.load))
+        io.print_error(report.describe_detours(fabric, detours.measure(fabric, moved.columns)))
+        return Draft { fabric, columns: take moved.columns, ranks: take moved.ranks }
+      }
+
+      io.print_error(report.describe_load(load))
+      cycles = shortage.find_cycles(fabric, columns, refused, options.lanes)
+      confirmed = refusal.confirm(fabric, columns, refused, options.lanes, cycles)
         else panic("the shortage failed its final check")
       io.print_error(shortage.explain(confirmed))
+      io.print_error("try --detour, which moves or lengthens routes until they fit")
       fail Failure.too_few_lanes(shortage.verdict(confirmed))
     }
   }
@@ -209,7 +229,7 @@ fn run(options: Options) {
   cluster = read_wiring(options.wiring?.path(), out)
   io.print_error(report.describe_wiring(cluster))
 
-  draft = draft_tables(cluster.fabric, options.lanes)
+  draft = draft_tables(cluster.fabric, options)
 
   // The simulation reads its memory at random. Any sooner, these would only add to the peak.
   cores.use_huge_pages()

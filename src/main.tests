@@ -73,6 +73,7 @@ test "too few lanes exit with 1, show a cycle, and leave the old tables" with sc
         d:3->c waits for c:3->b on the route from d to bob
         c:3->b waits for b:3->a on the route from c to ann
         b:3->a waits for a:3->e on the route from b to ed
+      try --detour, which moves or lengthens routes until they fit
       cluster-routes: these routes don't fit in 1 lane
 
       """
@@ -146,5 +147,59 @@ test "the report is the same wherever the tables go" with scenarios {
     expect run_command("ring --compare --out old") == CommandResult { ..printed, stdout: "" }
     expect read_file("old") == printed.stdout
     expect run_command("ring --compare --out missing/tables").stderr.starts_with(printed.stderr)
+  })
+}
+
+// Each switch has a host, and each name begins with `prefix`.
+fn plain_ring(prefix: Str, size: Size) -> Text {
+  var text = ""
+  for i in 0..size { text.add("switch {prefix}{i}\n") }
+  for i in 0..size { text.add("host {prefix}h{i} {prefix}{i}:1\n") }
+  for i in 0..size { text.add("cable {prefix}{i}:2 {prefix}{(i + 1) % size}:3\n") }
+  text
+}
+
+test "if the routes fit, --detour only adds its line to the report" with scenarios {
+  with_tool(() => {
+    options = each("ring --lanes 2 --compare", "split --lanes 1")
+    usual = run_command(options)
+    stderr = usual.stderr.replace("\nlanes: ", "\ndetours: none\nlanes: ")
+    expect run_command("{options} --detour") == CommandResult { ..usual, exit_code: 0, stderr }
+  })
+}
+
+test "with detours the ring fits in one lane, and the report is about those routes" with scenarios {
+  with_tool(() => {
+    result = run_command("ring --lanes 1 --detour --compare")
+    expect result.exit_code == 0
+    expect result.stderr.lines()[1..] == [
+      "routes: the busiest channel carries 4, and the average is 3.2",
+      "detours: 2 of 20 routes are longer than the shortest, by at most 1 cable (from cy to ed)",
+      "lanes: 1 of 1 used, with no cycle in any",
+      "simulation: 160 of 160 packets arrived in 1,124 ticks, taking 30.1 on average",
+      "without lanes: 160 of 160 packets arrived in 1,124 ticks, taking 30.1 on average",
+    ]
+
+    expect run_command("ring --lanes 1 --detour --seed 2 --out old").exit_code == 0
+    expect read_file("old") == result.stdout
+  })
+}
+
+test "each part of a split cluster gets its detours" with scenarios {
+  with_tool(() => {
+    oddities = """
+      switch spare
+      cable spare:1 a0:4
+      cable a1:5 a1:6
+      cable b0:4 b1:4
+      host twin a2:4
+      host dead b3:4 failed
+      cable a3:4 b4:4 failed
+      """
+
+    input = plain_ring("a", 5) + plain_ring("b", 7) + oddities
+    result = run_command("--lanes 1 --detour", input: input)
+    expect result.exit_code == 0 and result.stderr.contains("warning: cut off")
+    expect result.stderr.contains("of 72 routes are longer than the shortest, by at most 3 cables")
   })
 }

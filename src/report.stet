@@ -1,4 +1,5 @@
 // Puts the results into words for the operator.
+import ./detours { Detour, Detours }
 import ./fabric { Fabric }
 import ./simulation { Outcome }
 import ./wiring { Wiring }
@@ -30,6 +31,14 @@ pub fn describe_load(load: [Int]) -> Text {
   most = load.max() else return "routes: no working cable joins two switches"
   mean = (F64(load.sum()) / F64(load.size)).to_fixed(1)
   "routes: the busiest channel carries {most.with_commas()}, and the average is {mean}"
+}
+
+pub fn describe_detours(fabric: Fabric, detours: Detours) -> Text {
+  if detours.longer == 0 { return "detours: none" }
+  Detour { extra, sender, receiver } = detours.worst
+  share = "{detours.longer.with_commas()} of {detours.routes.with_noun("route")}"
+  pair = "from {fabric.hosts[sender].name} to {fabric.hosts[receiver].name}"
+  "detours: {share} are longer than the shortest, by at most {extra.with_noun("cable")} ({pair})"
 }
 
 pub fn describe_outcome(fabric: Fabric, sent: Size, outcome: Outcome) -> Text {

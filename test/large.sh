@@ -2,7 +2,7 @@
 # Routes and simulates two damaged supercomputers on all cores: a fat tree of 1,620 switches and
 # 11,664 hosts, and a torus of 1,728 switches. The checksums and reports are those of the first
 # version of this program, whose routing, lanes and simulation were all plain and on one core, apart
-# from the wording of a shortage's last line.
+# from a shortage's last two lines.
 set -eu
 
 generate="$(dirname "$0")/../examples/generate.py"
@@ -27,4 +27,5 @@ rm tables
 
 # With the default of 8 lanes, the report shows a cycle in each.
 "$PROGRAM" wiring 2> report && exit 1
-[ "$(cksum < report)" = "3514544769 6762" ]
+[ "$(grep -c '^try --detour' report)" = 1 ]
+[ "$(grep -v '^try --detour' report | cksum)" = "3514544769 6762" ]
