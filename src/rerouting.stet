@@ -21,8 +21,8 @@ type LaneSet = u64
 
 const most_lanes = 64
 
-// How often each destination is routed again. Later rounds gain little.
-const rounds = 3
+// How often each destination is routed again. A third round would only gain a few percent.
+const rounds = 2
 
 // A channel, as the switch that it leads to sees it.
 type Inlet { channel: ChannelId, from: SwitchId, down: LaneSet }
