@@ -6,14 +6,14 @@ import file_details
 import io
 import system
 import ./acceptance { Accepted }
-import ./detours
+import ./detours { Detours }
 import ./fabric { Fabric }
 import ./format
-import ./lanes { LaneCount }
+import ./lanes { LaneCount, Route }
 import ./planning { Plan }
 import ./printing
 import ./promises
-import ./refusal
+import ./refusal { Shortage }
 import ./report
 import ./rerouting
 import ./shortage
@@ -58,18 +58,21 @@ spec fn is_what_was_read(fabric: Fabric) -> Bool {
 
 const program = "cluster-routes"
 
+type Cables = Int where it >= 0, "must be at least 0"
+
 // Builds deadlock-free forwarding tables for a cluster's interconnect.
 data Options {
   wiring: cli.File?,     // the switches, hosts and cables (standard input if it's left out)
   out: cli.File?,        // where to write the tables, in place of standard output
   lanes: LaneCount = 8,  // how many virtual lanes each cable has
   detour: Bool,          // if the lanes run out, move or lengthen routes until they fit
+  max_extra: Cables?,    // with --detour, the most extra cables to accept on any route
   packets: u32 = 32,     // how many packets each host sends in the simulation
   flits: Positive = 16,  // how many pieces each packet has
   buffer: Positive = 2,  // how many pieces each lane's buffer holds
   seed: Int = 1,         // chooses where the packets go
   compare: Bool,         // also simulate the same routes in a single lane, to see if they freeze
-}
+} where detour or max_extra is none, "--max-extra needs --detour"
 
 Options is cli.Cli { wiring as "WIRING", out as "-o --out FILE" }
 
@@ -108,34 +111,52 @@ fn is_wiring(out: Path, source: Path?, input: [u8]) -> Bool {
 // Tables that haven't been through the final check yet.
 type Draft { fabric: read Fabric, columns: List<Column>, ranks: List<List<Int>> }
 
+fn Options.allows(self, measured: Detours) -> Bool {
+  most = @max_extra else return true
+  measured.worst.extra <= most
+}
+
+// Shows the load of the shortest routes and their cycles.
+fn report_shortage(fabric: Fabric, plan: Plan, refused: Route, available: LaneCount) -> Shortage {
+  io.print_error(report.describe_load(plan.load))
+  cycles = shortage.find_cycles(fabric, plan.columns, refused, available)
+  confirmed = refusal.confirm(fabric, plan.columns, refused, available, cycles)
+    else panic("the shortage failed its final check")
+  io.print_error(shortage.explain(confirmed))
+  confirmed
+}
+
 fn draft_tables(fabric: Fabric, options: Options) -> Draft {
   claim if succeeds {
     result.fabric == fabric and result.ranks.size <= options.lanes
   }
 
-  Plan { columns, load, lanes } = take planning.plan(fabric, options.lanes)
-  match take lanes {
+  plan = planning.plan(fabric, options.lanes)
+  match plan.lanes {
     :suffice(ranks) => {
-      io.print_error(report.describe_load(load))
+      io.print_error(report.describe_load(plan.load))
       if options.detour {
-        io.print_error(report.describe_detours(fabric, detours.measure(fabric, columns)))
+        measured = detours.measure(fabric, plan.columns)
+        if measured.worst.extra > 0 { panic("the planned routes are the shortest") }
+        io.print_error(report.describe_detours(fabric, measured))
       }
 
-      Draft { fabric, columns, ranks }
+      Draft { fabric, columns: take plan.columns, ranks }
+    }
+    :fall_short(refused) if options.detour => {
+      moved = rerouting.reroute(fabric, plan.columns, plan.load, options.lanes)
+      measured = detours.measure(fabric, moved.columns)
+      if not options.allows(measured) {
+        _ = report_shortage(fabric, plan, refused, options.lanes)
+        fail Failure.too_few_lanes("the detours need --max-extra {measured.worst.extra}")
+      }
+
+      io.print_error(report.describe_load(moved.load))
+      io.print_error(report.describe_detours(fabric, measured))
+      Draft { fabric, columns: take moved.columns, ranks: take moved.ranks }
     }
     :fall_short(refused) => {
-      if options.detour {
-        moved = rerouting.reroute(fabric, columns, load, options.lanes)
-        io.print_error(report.describe_load(moved.load))
-        io.print_error(report.describe_detours(fabric, detours.measure(fabric, moved.columns)))
-        return Draft { fabric, columns: take moved.columns, ranks: take moved.ranks }
-      }
-
-      io.print_error(report.describe_load(load))
-      cycles = shortage.find_cycles(fabric, columns, refused, options.lanes)
-      confirmed = refusal.confirm(fabric, columns, refused, options.lanes, cycles)
-        else panic("the shortage failed its final check")
-      io.print_error(shortage.explain(confirmed))
+      confirmed = report_shortage(fabric, plan, refused, options.lanes)
       io.print_error("try --detour, which moves or lengthens routes until they fit")
       fail Failure.too_few_lanes(shortage.verdict(confirmed))
     }

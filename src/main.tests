@@ -27,6 +27,40 @@ const split_tables = """
 
   """
 
+const ring_tables = """
+  switch a
+    ann port 1 lane 0
+    bob port 2 lane 0
+    cy port 2 lane 0
+    di port 3 lane 0
+    ed port 3 lane 0
+  switch b
+    ann port 3 lane 0
+    bob port 1 lane 0
+    cy port 2 lane 0
+    di port 2 lane 0
+    ed port 3 lane 1
+  switch c
+    ann port 3 lane 0
+    bob port 3 lane 0
+    cy port 1 lane 0
+    di port 2 lane 0
+    ed port 2 lane 1
+  switch d
+    ann port 2 lane 0
+    bob port 3 lane 0
+    cy port 3 lane 0
+    di port 1 lane 0
+    ed port 2 lane 0
+  switch e
+    ann port 2 lane 0
+    bob port 2 lane 0
+    cy port 3 lane 0
+    di port 3 lane 0
+    ed port 1 lane 0
+
+  """
+
 fn with_tool(scene: fn()) {
   scenarios.run(
     main,
@@ -161,10 +195,12 @@ fn plain_ring(prefix: Str, size: Size) -> Text {
 
 test "if the routes fit, --detour only adds its line to the report" with scenarios {
   with_tool(() => {
-    options = each("ring --lanes 2 --compare", "split --lanes 1")
+    (options, stdout) =
+      each(("ring --lanes 2 --compare", ring_tables), ("split --lanes 1", split_tables))
     usual = run_command(options)
     stderr = usual.stderr.replace("\nlanes: ", "\ndetours: none\nlanes: ")
-    expect run_command("{options} --detour") == CommandResult { ..usual, exit_code: 0, stderr }
+    expect run_command("{options} --detour {each("", "--max-extra 0")}")
+      == CommandResult { exit_code: 0, stdout, stderr }
   })
 }
 
@@ -201,5 +237,41 @@ test "each part of a split cluster gets its detours" with scenarios {
     result = run_command("--lanes 1 --detour", input: input)
     expect result.exit_code == 0 and result.stderr.contains("warning: cut off")
     expect result.stderr.contains("of 72 routes are longer than the shortest, by at most 3 cables")
+  })
+}
+
+test "detours past --max-extra exit with 1, and show the shortest routes' cycles" with scenarios {
+  with_tool(() => {
+    (input, needed) = each((Text(ring), 1), (plain_ring("s", 7), 3))
+    shortage = run_command("--lanes 1", input: input).stderr.cut_text("try --detour").0
+    expect shortage.contains("waits for")
+
+    stderr = "{shortage}cluster-routes: the detours need --max-extra {needed}\n"
+    for most in 0..needed {
+      options = "--lanes 1 --detour --max-extra {most}"
+      expect run_command(options, input: input) == CommandResult { exit_code: 1, stderr }
+      expect run_command("{options} --out old", input: input).exit_code == 1
+      expect read_file("old") == "old tables"
+    }
+  })
+}
+
+test "a --max-extra that's enough changes nothing" with scenarios {
+  with_tool(() => {
+    input = plain_ring("s", 7)
+    usual = run_command("--lanes 1 --detour", input: input)
+    expect usual.exit_code == 0
+    expect usual.stderr.contains("of 42 routes are longer than the shortest, by at most 3 cables")
+    most = each(3, 4, Int.max_value())
+    expect run_command("--lanes 1 --detour --max-extra {most}", input: input) == usual
+  })
+}
+
+test "--max-extra needs --detour, and a whole number from 0" with scenarios {
+  with_tool(() => {
+    result = run_command("ring --max-extra {each(0, 2)}")
+    expect result.exit_code == 2 and result.stdout == ""
+    expect result.stderr.contains("--max-extra needs --detour")
+    expect run_command("ring --detour --max-extra {each("-1", "1.5", "x", "")}").exit_code == 2
   })
 }
