@@ -3,9 +3,11 @@
 
 It shares no code with the program or its claims, so it would notice a mistake that's in both.
 """
+import collections
 import graphlib
 import os
 import pathlib
+import random
 import re
 import subprocess
 import sys
@@ -115,8 +117,90 @@ def audit_needless_shortage():
     assert run.returncode == 1 and "don't fit" not in run.stderr, run.stderr
 
 
+def distances_from(start, far_end):
+    """Counts the cables to each switch and host that can be reached."""
+    neighbors = collections.defaultdict(list)
+    for port, far in far_end.items():
+        neighbors[port.split(":")[0]].append(far)
+    distances, queue = {start: 0}, [start]
+    for at in queue:
+        for far in neighbors[at]:
+            if far not in distances:
+                distances[far] = distances[at] + 1
+                queue.append(far)
+    return distances
+
+
+def run_with(wiring, options, cores=4):
+    command, env = [os.environ["PROGRAM"], *options.split()], os.environ | {"STET_CORES": str(cores)}
+    run = subprocess.run(command, input=wiring, text=True, capture_output=True, env=env)
+    return run.returncode, run.stdout, run.stderr.splitlines()
+
+
+def audit_detours(wiring, available):
+    options = f"--lanes {available} --detour"
+    code, tables, report = accepted = run_with(wiring, options)
+    assert code == 0, report
+    usual_code, usual_tables, usual_report = run_with(wiring, f"--lanes {available}")
+    assert usual_code == 1 or tables == usual_tables
+
+    # Every switch, with hosts or not, has a route to just the hosts that it can reach.
+    homes, far_end = read_wiring(wiring)
+    ports, lanes = read_tables(tables)
+    switches = re.findall(r"^switch (\S+)", wiring, re.MULTILINE)
+    distances = {switch: distances_from(switch, far_end) for switch in switches}
+    assert set(ports) == {(s, host) for s in switches for host in homes if host in distances[s]}
+    routes = {pair: follow(*pair, ports, far_end) for pair in ports}
+
+    used = set(lanes.values())
+    assert used == set(range(len(used))) and len(used) <= available
+    assert f"lanes: {len(used)} of {available} used, with no cycle in any" in report
+    for lane in used:
+        assert not has_cycle(routes[pair] for pair in lanes if lanes[pair] == lane)
+
+    extras, load = {}, collections.Counter()
+    for sender, source in homes.items():
+        for receiver in homes:
+            if receiver != sender and receiver in distances[source]:
+                route = routes[source, receiver]
+                extras[sender, receiver] = len(route) - distances[source][receiver]
+                load.update(route[:-1])
+    busiest, mean = max(load.values(), default=0), load.total() / (len(far_end) - len(homes))
+    at = next(i for i, line in enumerate(report) if line.startswith("routes: "))
+    assert report[at].startswith(f"routes: the busiest channel carries {busiest:,}, "), report
+    assert abs(float(report[at].split()[-1]) - mean) < 0.0501, report
+
+    longer, worst = sum(extra > 0 for extra in extras.values()), max(extras.values(), default=0)
+    line = "detours: none"
+    if longer:
+        sender, receiver = max(extras, key=extras.get)  # This is the first of those that tie.
+        line = f"detours: {longer:,} of {len(extras):,} routes are longer than the shortest, "
+        line += f"by at most {worst} cable{'s' * (worst != 1)} (from {sender} to {receiver})"
+        verdict = f"cluster-routes: the detours need --max-extra {worst}"
+        refused = run_with(wiring, f"{options} --max-extra {worst - 1}")
+        assert refused == (1, "", usual_report[:-2] + [verdict]), refused
+    assert report[at + 1] == line, (line, report)
+    assert run_with(wiring, f"{options} --max-extra {worst}", cores=1) == accepted
+
+
+def random_wiring(seed):
+    """It may be split, and has its hosts in no order and switches that have none."""
+    rng = random.Random(seed)
+    size = rng.randint(4, 40)
+    lines = [f"switch s{i}" for i in range(size)]
+    lines += [f"host h{i} s{rng.randrange(size)}:{i}" for i in range(size)]
+    for i in range(rng.randint(size, 2 * size)):
+        a, b, port = i % size, rng.randrange(size), size + 2 * i
+        lines.append(f"cable s{a}:{port} s{b}:{port + 1}" + " failed" * (i % 10 == 9))
+    return "\n".join(lines)
+
+
+def generate(shape):
+    return subprocess.check_output([sys.executable, GENERATE, *shape.split()], text=True)
+
+
 def audit(shape):
-    wiring = subprocess.check_output([sys.executable, GENERATE, *shape.split()], text=True)
+    wiring = generate(shape)
     tables = subprocess.check_output([os.environ["PROGRAM"]], input=wiring, text=True)
     subprocess.run([os.environ["PROGRAM"], "--out", "tables"], input=wiring, text=True, check=True)
     assert pathlib.Path("tables").read_text() == tables
@@ -140,4 +224,8 @@ def audit(shape):
 
 for shape in ["torus 8 2 5", "torus 8 2 45", "torus 4 3 10", "fat-tree 8 0", "fat-tree 8 35"]:
     audit(shape)
+    for available in [1, 2, 4]:
+        audit_detours(generate(shape), available)
 audit_needless_shortage()
+for seed in range(60):
+    audit_detours(random_wiring(seed), 1 + seed % 2)
