@@ -22,18 +22,18 @@ import ./tables { Column }
 import ./traffic
 import ./wiring { Wiring }
 
-// No tables are ever written that leave a reachable pair unconnected, that have a cycle, or that
-// use a lane past `--lanes`.
+// No tables are ever written that leave a reachable pair unconnected, that have a cycle, that
+// use a lane past `--lanes`, or whose detours are longer than was allowed or reported.
 claim before printing.write(fabric, columns, _) { may_be_written(fabric, columns) }
 claim before printing.save(fabric, columns, _) { may_be_written(fabric, columns) }
 
 // It only says that the lanes don't suffice after explaining a confirmed shortage, of `--lanes`
-// lanes.
+// lanes. With `--detour`, it only does so if there's a `--max-extra`.
 claim before report_error(exit_code, _) { exit_code != 1 or shortage.explain returned _ }
 
 claim before shortage.explain(confirmed) {
   is_what_was_read(confirmed.fabric) and any cli.read<Options>(_, _, _, _, _) returned options {
-    confirmed.cycles.size == options.lanes
+    confirmed.cycles.size == options.lanes and (not options.detour or options.max_extra is not none)
   }
 }
 
@@ -44,6 +44,15 @@ spec fn may_be_written(fabric: Fabric, columns: [Column]) -> Bool {
     and promises.has_no_cycle(fabric, columns)
     and any cli.read<Options>(_, _, _, _, _) returned options {
       promises.stays_within(fabric, columns, options.lanes)
+        and keeps_detours_in_check(fabric, columns, options)
+    }
+}
+
+// No route has more extra cables than `--max-extra`, or than the report has owned up to.
+spec fn keeps_detours_in_check(fabric: Fabric, columns: [Column], options: Options) -> Bool {
+  (if options.max_extra is some(most) { promises.detours_at_most(fabric, columns, most) })
+    and if options.detour {
+      any report.describe_detours(_, measured) returned _ { measured.covers(fabric, columns) }
     }
 }
 
@@ -130,6 +139,8 @@ fn draft_tables(fabric: Fabric, options: Options) -> Draft {
   claim if succeeds {
     result.fabric == fabric and result.ranks.size <= options.lanes
   }
+
+  claim if succeeds { keeps_detours_in_check(fabric, result.columns, options) }
 
   plan = planning.plan(fabric, options.lanes)
   match plan.lanes {

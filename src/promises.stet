@@ -92,6 +92,37 @@ pub spec fn connects_reachable_pairs(fabric: Fabric, columns: [Column]) -> Bool 
   }
 }
 
+// Whatever path there is, the packet gets home by at most `extra` more cables than that has.
+pub spec fn is_short(fabric: Fabric, column: Column, start: Int, home: Int, extra: Int) -> Bool {
+  every path: List<SwitchId> {
+    if is_path(fabric.channels, path) and path[0] == start and path[path.size - 1] == home {
+      any hops in 0..=path.size - 1 + extra {
+        switch_after(fabric.channels, column.channels(fabric), start, hops) == home
+      }
+    }
+  }
+}
+
+// No route between hosts is more than `extra` cables longer than the shortest.
+pub spec fn detours_at_most(fabric: Fabric, columns: [Column], extra: Int) -> Bool {
+  columns.size == fabric.hosts.size and every destination, receiver in fabric.hosts {
+    every sender in fabric.hosts {
+      is_short(fabric, columns[destination], sender.switch, receiver.switch, extra)
+    }
+  }
+}
+
+// How many hosts have a route to this one that's longer than the shortest.
+pub spec fn longer_routes_to(fabric: Fabric, columns: [Column], destination: Int) -> Int {
+  receiver = fabric.hosts.get(destination) else return 0
+  column = columns.get(destination) else return 0
+  fabric.hosts.count(sender => not is_short(fabric, column, sender.switch, receiver.switch, 0))
+}
+
+pub spec fn longer_routes(fabric: Fabric, columns: [Column]) -> Int {
+  range_list(0, fabric.hosts.size).sum(id => longer_routes_to(fabric, columns, id))
+}
+
 // After this many hops, the packet takes the channel `held`, and straight after it `wanted`.
 pub spec fn turns(
   channels: [Channel],

@@ -172,18 +172,20 @@ fn Router.add_load(edit self, column: Column, sign: Int) {
 }
 
 // Renumbers the lanes so that none is left empty, and returns the old number of each.
-fn close_gaps(edit columns: [Column]) -> List<Lane> {
-  var is_taken = List.filled_by(most_lanes, lane => lane == 0)
+fn close_gaps(edit columns: [Column], lane_count: Size) -> List<Lane> {
+  claim result.size <= lane_count
+
+  var is_taken = List.filled_by(lane_count, lane => lane == 0)
   for column in columns {
     for lane in column.lanes { is_taken[lane] = true }
   }
 
-  numbers = List.filled_by(most_lanes, lane => Lane(is_taken[..lane].count(taken => taken)))
+  numbers = List.filled_by(lane_count, lane => Lane(is_taken[..lane].count(taken => taken)))
   for edit column in columns {
     for edit lane in column.lanes { lane = numbers[lane] }
   }
 
-  List.filled_by(most_lanes, lane => Lane(lane)).filter(lane => is_taken[lane])
+  List.filled_by(lane_count, lane => Lane(lane)).filter(lane => is_taken[lane])
 }
 
 fn reroute_by(
@@ -193,6 +195,8 @@ fn reroute_by(
   available: LaneCount,
   preference: Preference,
 ) -> Rerouted {
+  claim result.ranks.size <= available
+
   var router = Router(fabric, Hierarchies(fabric, min(available, most_lanes), preference), load)
   for _ in 0..rounds {
     for id, edit column in columns {
@@ -202,13 +206,16 @@ fn reroute_by(
     }
   }
 
-  ranks = close_gaps(edit columns).map(lane => router.hierarchies.lanes[lane].ranks(fabric))
+  lanes = router.hierarchies.lanes
+  ranks = close_gaps(edit columns, lanes.size).map(lane => lanes[lane].ranks(fabric))
   Rerouted { columns, load: take router.load, ranks }
 }
 
 // Starts from routes that didn't fit and their load, and ignores their lanes. It tries each kind of
 // hierarchy, on a core of its own, and keeps the one whose busiest channel carries least.
 pub fn reroute(fabric: Fabric, columns: [Column], load: [Int], available: LaneCount) -> Rerouted {
+  claim result.ranks.size <= available
+
   var attempts = parallel.map(
     Preference.all,
     preference => reroute_by(fabric, columns, load, available, preference),

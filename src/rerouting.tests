@@ -46,6 +46,6 @@ test "so do a torus, and a switch with more exits than a byte can count" {
 
 test "an empty lane gives its number to the next" {
   var columns: List<Column> = [Column { lanes: [5, 0] }, Column {}, Column { lanes: [2, 5] }]
-  expect close_gaps(edit columns) == [0, 2, 5]
+  expect close_gaps(edit columns, 8) == [0, 2, 5]
   expect columns.map(column => column.lanes) == [[2, 0], [], [1, 2]]
 }
