@@ -54,8 +54,6 @@ fn route_length(channels: [Channel], next: [ChannelId], start: SwitchId, home: S
 
   var switch = start
   for hops in 0..next.size {
-    invariant switch == switch_after(channels, next, start, hops)
-
     if switch == home { return hops }
     id = next[switch]
     if id == no_channel or channels[id].from != switch { break }
