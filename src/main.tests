@@ -221,6 +221,14 @@ test "with detours the ring fits in one lane, and the report is about those rout
   })
 }
 
+test "a cluster with no routes has no detours" with scenarios {
+  with_tool(() => {
+    input = "switch a\nhost ann a:1 {each("", "failed")}"
+    result = run_command("--detour --max-extra 0", input: input)
+    expect result.exit_code == 0 and result.stderr.contains("\ndetours: none\n")
+  })
+}
+
 test "each part of a split cluster gets its detours" with scenarios {
   with_tool(() => {
     oddities = """
