@@ -1,5 +1,5 @@
 # cluster-routes
-Builds deadlock-free forwarding tables for a damaged cluster interconnect. It reads the wiring, balances shortest routes over the working cables, and puts each route in the first virtual lane where it closes no circle of waiting buffers. Then it simulates packets through tiny buffers, a flit (one piece of a packet) at a time, and writes the tables.
+Builds deadlock-free forwarding tables for a damaged cluster interconnect. It reads the wiring, balances shortest routes over the working cables, and puts each route in the first virtual lane where it closes no circle of waiting buffers. If the lanes run out, `--detour` moves or lengthens routes until they fit. Then it simulates packets through tiny buffers, a flit (one piece of a packet) at a time, and writes the tables.
 
 ## Running it
 Build it with `stet build`, which makes tmp/main. The report goes to standard error, and the tables to standard output or `--out`. `--help` lists the options.
@@ -24,6 +24,7 @@ A *channel* is one direction of a cable between switches, and `a:3->e` is the on
       d:3->c waits for c:3->b on the route from d to bob
       c:3->b waits for b:3->a on the route from c to ann
       b:3->a waits for a:3->e on the route from b to ed
+    try --detour, which moves or lengthens routes until they fit
     cluster-routes: these routes don't fit in 1 lane
 
 With more than one lane, a shortage means that the command found no way to fit the routes. It never moves a route that it has placed, so there may still be one.
@@ -32,7 +33,38 @@ For something larger, try a torus of 8 by 8 switches with 5% of its cables faile
 
     $ python3 examples/generate.py torus 8 2 5 | tmp/main --compare --out tmp/tables
 
-It exits with 0 if the tables are accepted, 1 if the lanes don't suffice, 2 for bad input or options, and 3 if the tables couldn't be written.
+It exits with 0 if the tables are accepted, 1 if the lanes don't suffice or the detours pass `--max-extra`, 2 for bad input or options, and 3 if the tables couldn't be written.
+
+## Detours
+With `--detour`, every valid wiring gets tables, even in one lane. If the shortest routes fit, the tables are the same as without it. Otherwise all the routes are chosen again, and the report says how many are longer, counting ordered pairs of hosts, and names the worst:
+
+    $ tmp/main examples/ring.txt --lanes 1 --detour --out tmp/tables
+    wiring: 5 switches, 5 hosts, 11 cables (1 failed)
+    routes: the busiest channel carries 4, and the average is 3.2
+    detours: 2 of 20 routes are longer than the shortest, by at most 1 cable (from cy to ed)
+    lanes: 1 of 1 used, with no cycle in any
+    simulation: 160 of 160 packets arrived in 1,124 ticks, taking 30.1 on average
+
+Add `--max-extra N` to accept at most N extra cables on any route. It never changes the routes. If one has more, you get the shortest routes' cycles and no tables, and the last line says what would be accepted, as in `the detours need --max-extra 1`.
+
+Each lane puts the switches in an order of its own, and takes only routes that go up that order and then down, which can't make a cycle. src/hierarchy.stet and src/rerouting.stet explain it. This is what it costs, in whole runs on four cores:
+
+| Cluster | Lanes | Busiest channel | Average load | Longer routes | Most extra cables | Simulated ticks | Time |
+|-|-:|-:|-:|-:|-:|-:|-:|
+| `torus 6 3 3` | 10, no detours | 979 | 606.1 | | | 4,810 | 0.05 s |
+| | 8 | 664 | +0.1% | 0.2% | 4 | 4,244 | 0.1 s |
+| | 4 | 702 | +0.5% | 1.1% | 6 | 4,762 | 0.1 s |
+| | 1 | 1,428 | +6.1% | 13% | 4 | 13,963 | 0.05 s |
+| `torus 8 3 3` | 15, no detours | 3,420 | 1,987.9 | | | 10,913 | 0.1 s |
+| | 8 | 2,182 | +0.4% | 1.0% | 8 | 6,107 | 0.2 s |
+| | 4 | 2,572 | +1.7% | 4.6% | 12 | 10,053 | 0.2 s |
+| | 1 | 7,862 | +9.3% | 22% | 8 | 24,125 | 0.2 s |
+| `torus 12 3 3` | 30, no detours | 15,173 | 9,951.5 | | | 23,806 | 0.7 s |
+| | 8 | 10,857 | +0.5% | 1.9% | 16 | 12,636 | 2.6 s |
+| | 4 | 12,709 | +2.0% | 7.1% | 16 | 21,575 | 2.6 s |
+| | 1 | 56,884 | +12.3% | 31% | 18 | 91,496 | 1.7 s |
+
+The busiest channel can carry less than with enough lanes, because rerouting spends longer on balancing. It aims at that load and not at the worst detour, so more lanes don't always make the worst one shorter. On one core, `torus 12 3 3` takes 5 s. On four, `torus 20 3 3`, with 8,000 switches, takes 80 s and 750 MB.
 
 ## The wiring
 
@@ -43,6 +75,8 @@ It exits with 0 if the tables are accepted, 1 if the lanes don't suffice, 2 for 
     host cy right:2 failed
     cable left:3 right:3           # A cable works in both directions.
     cable left:4 right:4 failed
+
+**A wiring that's cut short is taken as whole,** since it has no end marker. Tables for the part that's left then replace the old ones, with exit code 0, and if the cut falls just before a `failed`, they use the failed cable. So check that whatever wrote the wiring finished.
 
 ## The tables
 Each switch has a line for each host that it can reach, with the port to forward by. If it has hosts of its own, the line also gives the lane that *their* packets start in. A packet keeps its lane all the way.
@@ -59,8 +93,9 @@ src/promises.stet and src/format.stet have the exact words for the tables and th
 
 **Checked on every run, by checks that are proved never to pass a bad answer.**
 - Tables are only written if they connect every pair of hosts that working cables join. Following their ports from switch to switch takes a packet to the host itself.
-- They have no cycle of buffer dependencies, and use no lane past `--lanes`.
-- A shortage of lanes is only reported with a real cycle for each lane. Each wait in it is made by the refused route, or by an earlier one in that lane. So with the earlier routes where they are, no choice of lanes for the rest would have done. No tables are written after that.
+- They have no cycle of buffer dependencies, and use no lane past `--lanes`. All that holds with detours too.
+- No route between hosts in written tables is more than `--max-extra` cables longer than the shortest path. With `--detour`, the figures that the report is given are for those very tables, and understate neither how many routes are longer nor the most extra cables.
+- A shortage of lanes is only reported with a real cycle for each lane. Each wait in it is made by the refused route, or by an earlier one in that lane. So with the earlier routes where they are, no choice of lanes for the rest would have done. No tables are written after that. With `--detour`, a shortage is only reported if there's a `--max-extra`.
 
 **Proved.**
 - If a wiring is read, the hosts and cables that are used are just those whose lines don't say `failed`. None of them is in a failed cable's port, or shares a port with another.
@@ -75,9 +110,11 @@ src/promises.stet and src/format.stet have the exact words for the tables and th
 **Only tested.**
 - That a valid wiring is read and not refused, and that the tables and shortages which are found do pass their checks.
 - That the text reaches its file or stream, and that a plain `--out` file gets every switch's table, in order. The report's wording, including that of a shortage, is only tested too. test/audit.py checks the printed tables and shortages against the wiring, with code of its own.
+- That `--detour` always finds tables, what they cost, that they're unchanged if the shortest routes fit, and that `--max-extra` doesn't change them.
+- That the figures on detours aren't too high, so that `--max-extra` refuses nothing needlessly and names the least value that would do. So are the total of routes and the pair that's named.
 - The lines of a table that no packet between hosts uses, which the checks don't look at.
 - That `--out` doesn't replace the wiring, and that the simulation gets the options that you gave.
-- That the routes are shortest and balanced, and the same as those of the plain version in src/plain/.
+- That without detours the routes are shortest and balanced, and the same as those of the plain version in src/plain/.
 - The incremental cycle check (src/acyclic.stet), and that each route takes the first lane that it fits in. They're compared with plainer versions, down to ones that search from scratch.
 - That the tables don't depend on which cores finish their work first.
 - That the simulation sends each packet once, that a cable carries one flit a tick, who goes first, and that it finds a freeze when there is one. It has to give the same outcome as the plain version in src/plain/, which carries each flit's contents where the real one only counts. The shortcut for one lane is also compared with the long way, tick by tick.
@@ -93,6 +130,6 @@ These are whole runs with `--out` on four cores of a shared machine, with 3% of 
 | `torus 6 3` | 216 | 432 | 10 | 0.04 s | 7 MB |
 | `torus 12 3` | 1,728 | 3,456 | 30 | 0.6 s | 40 MB |
 
-Balanced shortest routes take many lanes on a large torus, so the last two need `--lanes` above its default of 8. Memory grows with switches times hosts, with the square of each switch's cables, with the length of the routes that are being simulated, and by 4 bytes for each simulated packet.
+Balanced shortest routes take many lanes on a large torus, so the last two need `--lanes` above its default of 8, or `--detour`. Memory grows with switches times hosts, with the square of each switch's cables, with the length of the routes that are being simulated, and by 4 bytes for each simulated packet.
 
 It's quickest when `--out` names a plain file, which is written while the simulation runs, and when the hosts are listed in the order of their switches, which lets lanes be chosen while the routing goes on. Explaining a shortage of lanes takes a few times as long as choosing them. `STET_CORES` limits the cores that it uses.
