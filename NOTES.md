@@ -1,7 +1,7 @@
 # Notes
 
 ## Open questions
-- **Should it be "1 of 20 routes is longer"?** Elsewhere in the report only the noun after a number changes with it. So the line on detours always says "are longer", and a script can match one form.
+- **Should it be possible to drain the last cable between two hosts?** A drained cable still works, so rule 1 wants those hosts connected, and rule 11 forbids the only way. No tables can keep both. So that `--drain` is refused as a bad option, with `--detour` too, and the old tables stay. To split the cluster on purpose, mark the cable `failed`.
 
 ## Rules that must always hold
 1. If working cables join two hosts, accepted tables take a packet from one to the other.
@@ -13,19 +13,23 @@
 7. A simulated packet keeps to the route and the lane that the tables give it, and never overfills a buffer.
 8. Accepted tables use no more lanes than I have.
 9. With `--detour` and no `--max-extra`, every valid wiring gets tables, in any number of lanes. Rules 1, 2, 3 and 8 hold for tables with detours too.
-10. No accepted route is more than `--max-extra` cables longer than the shortest, and the report never understates a detour.
+10. No accepted route is more than `--max-extra` cables longer than the shortest, and the report never understates a detour. The shortest is the shortest that avoids the drained cables.
+11. Accepted tables send no packet over a drained cable, in either direction, with or without `--detour`.
 
 ## Other rules
 - First fit decides whether the lanes suffice: they don't if a shortest route fits in no lane beside those placed before it. There's no slow search for a better assignment.
 - Without `--detour`, a route is never made longer, or moved, to save a lane. So the routes and their lanes don't depend on `--lanes`, and a large value shows how many they need.
-- `--detour` changes no table if the lanes suffice. Otherwise any route may move, and the tables depend only on the wiring and `--lanes`. `--max-extra` never changes them.
+- `--detour` changes no table if the lanes suffice. Otherwise any route may move, and the tables depend only on the wiring, the drained cables and `--lanes`. `--max-extra` never changes them.
 - Routes that were moved use at most 64 lanes, and leave no lane empty below one that's used.
 - With detours and 8 lanes, the busiest channel carries at most 1,800 on `torus 6 3 3`, 7,000 on `torus 8 3 3` and 60,000 on `torus 12 3 3`, and the average load rises by 10% at most. The last takes under ten seconds, in 8 lanes or in one.
 - On a plain ring with a host at each switch, in one lane, the worst detour is the least possible.
-- The line on detours counts ordered pairs of different hosts that working cables join, even two on one switch. It names the pair with the most extra cables. A tie goes to the sender that's listed first, and then to the receiver.
+- The line on detours counts ordered pairs of different hosts that working cables join, even two on one switch. It names the pair with the most extra cables. A tie goes to the sender that's listed first, and then to the receiver. It says "are longer" even of one route.
 - A run that `--max-extra` refuses reports the load and the cycles of the shortest routes, and has no line on detours.
 - Without `--detour`, a shortage suggests it, on the line before the last.
 - A cluster that the damage has split gets tables for each part, a warning and exit code 0, with `--detour` too.
+- Drains that would part two hosts which working cables join exit with 2, and name such a pair and one of the drains between them. Switches with no working host may be cut off, and then get empty tables.
+- Any other drains give the tables that the wiring would get if those cables had failed. The report from the line on routes onward is the same too, so it says that no working cable joins two switches if all are drained.
+- A `--drain` is read like a port in the wiring, so `a:02` is `a:2`. A cable from a switch to itself can be drained, and counts. If a drain is refused, that's all that is printed.
 - The wiring has no end marker, so one that's cut short is taken as whole.
 - `--packets` and `--flits` have no cap below 2^32. Too many packets run out of memory, and the old tables are kept.
 - The same wiring and options always give the same tables and report, on any number of cores. `--seed` only changes the simulation.
