@@ -7,10 +7,11 @@ import ./wiring { Wiring }
 pub fn describe_wiring(wiring: Wiring) -> Text {
   fabric = wiring.fabric
   hosts = fabric.hosts.size + wiring.unplugged_hosts.size
-  cables = fabric.channels.size / 2 + fabric.hosts.size + wiring.failed_cables
+  failed = wiring.failed_cables.size + wiring.unplugged_hosts.size
+  cables = wiring.cables.size + fabric.hosts.size + failed
   var text = "wiring: {fabric.switches.size.with_noun("switch", "switches")}, "
   text.add("{hosts.with_noun("host")}, {cables.with_noun("cable")} ")
-  text.add("({wiring.failed_cables.with_commas()} failed)")
+  text.add("({failed.with_commas()} failed)")
 
   if not wiring.unplugged_hosts.is_empty() {
     text.add("\nwarning: no working cable to {wiring.unplugged_hosts.join(", ")}")

@@ -7,8 +7,13 @@ import ./format {
   has_unique_names, has_working_cables, has_working_hosts, is_working, names_end, words_on,
 }
 
-// What works, and what doesn't. An unplugged host is one whose own cable has failed.
-pub data Wiring { fabric: Fabric, failed_cables: Int, unplugged_hosts: List<Text> }
+// What works, and what doesn't.
+pub data Wiring {
+  fabric: Fabric,
+  cables: List<Cable>,          // those between switches that work
+  failed_cables: List<Cable>,   // those between switches that don't
+  unplugged_hosts: List<Text>,  // the hosts whose own cable has failed
+}
 
 pub table Problem | message: Str {
   not_utf8        | "the line isn't UTF-8"
@@ -32,7 +37,7 @@ type Reader {
   high_ports: Set<End> = Set(),
   hosts: List<Host> = [],
   cables: List<Cable> = [],
-  failed_cables: Int = 0,
+  failed_cables: List<Cable> = [],
   unplugged_hosts: List<Text> = [],
 }
   claim every name, id in @switch_ids { @switches.get(id) == name }
@@ -70,6 +75,7 @@ pub fn parse(input: [u8]) -> Wiring {
 
   Wiring {
     fabric: Fabric(reader.switches, reader.hosts, reader.cables),
+    cables: reader.cables,
     failed_cables: reader.failed_cables,
     unplugged_hosts: reader.unplugged_hosts,
   }
@@ -97,16 +103,14 @@ fn Reader.read_line(edit self, line: [u8]) {
       @claim_name(name)
       _ = @claim_port(place)
       @unplugged_hosts.push(name)
-      @failed_cables += 1
     }
     ["cable", a, b] => {
       cable = Cable { a: @claim_port(a), b: @claim_port(b) }
       @cables.push(cable)
     }
     ["cable", a, b, "failed"] => {
-      _ = @claim_port(a)
-      _ = @claim_port(b)
-      @failed_cables += 1
+      cable = Cable { a: @claim_port(a), b: @claim_port(b) }
+      @failed_cables.push(cable)
     }
     else => fail Problem.unknown_line
   }
@@ -122,7 +126,13 @@ fn Reader.claim_name(edit self, name: Str) {
   if not @names.add(name) { fail Problem.repeated_name }
 }
 
-// Reads SWITCH:PORT. A failed cable still fills its ports.
+// Reads SWITCH:PORT.
+pub fn split_end(place: Str) -> (Str, Port)? {
+  (name, some(digits)) = place.cut(':') else return none
+  (name, try Port.of(try digits.parse_digits(10)))
+}
+
+// A failed cable still fills its ports.
 fn Reader.claim_port(edit self, place: Str) -> End {
   claim if succeeds { names_end(place.bytes, @switches, result) }
   claim if succeeds {
@@ -130,9 +140,7 @@ fn Reader.claim_port(edit self, place: Str) -> End {
       and every end: End { @is_used(end) == (end == result or (old self).is_used(end)) }
   }
 
-  (name, some(digits)) = place.cut(':') else fail Problem.bad_end
-  number = digits.parse_digits(10) else fail Problem.bad_end
-  port = Port.of(number) else fail Problem.bad_end
+  (name, port) = split_end(place) else fail Problem.bad_end
   switch = @switch_ids.get(name) else fail Problem.unknown_switch
   end = End { switch, port }
   if port < 64 {

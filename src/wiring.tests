@@ -28,7 +28,10 @@ test "only the working cables become channels, in order of switch and port" {
   ]
 
   expect wiring.fabric.first_channel == [0, 2, 4, 4]
-  expect wiring.failed_cables == 2 and wiring.unplugged_hosts == ["di"]
+  expect wiring.cables.map(cable => (cable.a.port, cable.b.port)) == [(7, 9), (3, 8)]
+  expect wiring.failed_cables
+    == [Cable { a: End { switch: 1, port: 3 }, b: End { switch: 2, port: 3 } }]
+  expect wiring.unplugged_hosts == ["di"]
   expect wiring.fabric.host_groups() == [[0, 1], [2]]
 }
 
