@@ -52,3 +52,29 @@ test "a value that names no cable between switches is refused" {
   expect problem_with(each(":2", "z:2", "A:2", "ann:1")) == :unknown_switch
   expect problem_with(each("a:9", "b:5", "a:1", "spare:1")) == :no_cable
 }
+
+test "drains that would part two hosts are refused, with one that's between them" {
+  expect drained(["a:0", "a:2", "c:6", "c:3", "c:2"]) fails BadDrain {
+    value: "c:2",
+    problem: :parts_hosts("ann", "cy"),
+  }
+
+  expect drained(["spare:0", "b:2", "a:2", "a:4"]) fails BadDrain {
+    value: "a:2",
+    problem: :parts_hosts("ann", "bob"),
+  }
+}
+
+test "a switch with no working host may be cut off" {
+  expect drained(["spare:0"]) == without(["a:0 spare:0"])
+}
+
+test "a cluster that's already split may be drained, but not split further" {
+  apart = "\nswitch x\nswitch y\nhost xi x:1\nhost yo y:1\ncable x:2 y:2\ncable x:3 y:3"
+  cluster = wiring.parse(sample + apart)
+  expect drain(cluster, ["a:2", "x:2"]).host_groups() == [[0, 1, 2], [3, 4]]
+  expect drain(cluster, ["a:2", "x:2", "x:3"]) fails BadDrain {
+    value: "x:2",
+    problem: :parts_hosts("xi", "yo"),
+  }
+}
