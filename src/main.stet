@@ -7,6 +7,7 @@ import io
 import system
 import ./acceptance { Accepted }
 import ./detours { Detours }
+import ./draining
 import ./fabric { Fabric }
 import ./format
 import ./lanes { LaneCount, Route }
@@ -68,12 +69,14 @@ spec fn is_what_was_read(fabric: Fabric) -> Bool {
 const program = "cluster-routes"
 
 type Cables = Int where it >= 0, "must be at least 0"
+type Drain = cli.AnyText  // A switch's name may begin with a dash.
 
 // Builds deadlock-free forwarding tables for a cluster's interconnect.
 data Options {
   wiring: cli.File?,     // the switches, hosts and cables (standard input if it's left out)
   out: cli.File?,        // where to write the tables, in place of standard output
   lanes: LaneCount = 8,  // how many virtual lanes each cable has
+  drain: List<Drain>,    // keep routes off the cable from this port to another switch
   detour: Bool,          // if the lanes run out, move or lengthen routes until they fit
   max_extra: Cables?,    // with --detour, the most extra cables to accept on any route
   packets: u32 = 32,     // how many packets each host sends in the simulation
@@ -83,7 +86,11 @@ data Options {
   compare: Bool,         // also simulate the same routes in a single lane, to see if they freeze
 } where detour or max_extra is none, "--max-extra needs --detour"
 
-Options is cli.Cli { wiring as "WIRING", out as "-o --out FILE" }
+Options is cli.Cli {
+  wiring as "WIRING", out as "-o --out FILE", drain as "--drain SWITCH:PORT"
+}
+
+fn Options.drains(self) -> List<Text> { @drain.map(value => value.text()) }
 
 // The ways that a run can fail. Each one holds the message for the user.
 type Failure = bad_input(Text) | too_few_lanes(Text) | write_failed(Text)
@@ -259,9 +266,17 @@ fn simulate_and_print(draft: Draft, options: Options, out: Path?) {
 fn run(options: Options) {
   out = options.out?.path()
   cluster = read_wiring(options.wiring?.path(), out)
-  io.print_error(report.describe_wiring(cluster))
+  rest: Fabric? = if options.drain.is_empty() {
+    none
+  } else {
+    draining.drain(cluster, options.drains()) catch e { fail Failure.bad_input(e.message()) }
+  }
 
-  draft = draft_tables(cluster.fabric, options)
+  io.print_error(report.describe_wiring(cluster))
+  if rest is some(fabric) { io.print_error(report.describe_drained(cluster, fabric)) }
+
+  in_use: read Fabric = rest else cluster.fabric
+  draft = draft_tables(in_use, options)
 
   // The simulation reads its memory at random. Any sooner, these would only add to the peak.
   cores.use_huge_pages()

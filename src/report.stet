@@ -28,6 +28,11 @@ pub fn describe_wiring(wiring: Wiring) -> Text {
   text
 }
 
+pub fn describe_drained(wiring: Wiring, rest: Fabric) -> Text {
+  drained = wiring.cables.size - rest.channels.size / 2
+  "drained: {drained.with_noun("cable")}"
+}
+
 pub fn describe_load(load: [Int]) -> Text {
   most = load.max() else return "routes: no working cable joins two switches"
   mean = (F64(load.sum()) / F64(load.size)).to_fixed(1)

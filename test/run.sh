@@ -41,6 +41,7 @@ expect_text err 'no such file or folder'
 
 expect_exit 0 "$PROGRAM" --help
 expect_text out usage
+expect_text out '--drain SWITCH:PORT'
 
 # A plain file is saved while the simulation runs. Links and streams take another path.
 ln -s tables link
