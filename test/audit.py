@@ -183,6 +183,42 @@ def audit_detours(wiring, available):
     assert run_with(wiring, f"{options} --max-extra {worst}", cores=1) == accepted
 
 
+def audit_drains(wiring, seed):
+    """Drains a few cables, and returns whether that was refused."""
+    rng = random.Random(seed)
+    lines = [line.split() for line in wiring.splitlines()]
+    cables = [words for words in lines if words[0] == "cable"]
+    values = [rng.choice(words[1:3]) for words in rng.choices(cables, k=rng.randint(1, 6))]
+    drains = " ".join(f"--drain {value}" for value in values)
+    drained = [words for words in cables if len(words) == 3 and set(words) & set(values)]
+    pulled = "\n".join(" ".join(words + ["failed"] * (words in drained)) for words in lines)
+
+    (homes, before), (_, after) = read_wiring(wiring), read_wiring(pulled)
+    joined = {host: reachable_from(home, before) for host, home in homes.items()}
+    left = {host: reachable_from(home, after) for host, home in homes.items()}
+    if any((joined[host] - left[host]) & set(homes) for host in homes):
+        code, tables, [message] = run_with(wiring, f"--detour {drains}")
+        assert (code, tables) == (2, "")
+        value, one, other = re.search(r'"(\S+)": .* between (\S+) and (\S+)', message).groups()
+
+        # The cable that's blamed leads from the one's part toward the other.
+        [ends] = [{before[end] for end in words[1:]} for words in drained if value in words]
+        [beyond] = ends - left[one]
+        outside = {port: far for port, far in before.items() if far not in left[one]}
+        assert len(ends) == 2 and other in reachable_from(beyond, outside), message
+        return True
+
+    first = run_with(wiring, "")[2][0]
+    line = f"drained: {len(drained)} cable{'s' * (len(drained) != 1)}"
+    for options in ["", "--lanes 1", "--lanes 1 --detour", "--lanes 1 --detour --max-extra 1"]:
+        code, tables, report = run_with(pulled, options)
+        at = next(i for i, text in enumerate(report) if text.startswith("routes: "))
+        expected = code, tables, [first, *report[1:at], line, *report[at:]]
+        assert run_with(wiring, f"{options} {drains}") == expected, (seed, options)
+        assert set(read_tables(tables)[0].values()) <= set(after)
+    return False
+
+
 def random_wiring(seed):
     """It may be split, and has its hosts in no order and switches that have none."""
     rng = random.Random(seed)
@@ -229,3 +265,4 @@ for shape in ["torus 8 2 5", "torus 8 2 45", "torus 4 3 10", "fat-tree 8 0", "fa
 audit_needless_shortage()
 for seed in range(60):
     audit_detours(random_wiring(seed), 1 + seed % 2)
+assert {audit_drains(random_wiring(seed), seed) for seed in range(80)} == {False, True}
