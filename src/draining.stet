@@ -1,6 +1,12 @@
 // Takes the cables that `--drain` names out of the fabric, so nothing that follows can use one.
+part proofs/draining
+
 import ./descent { Descent }
-import ./fabric { End, Fabric, SwitchId }
+import ./fabric { Cable, End, Fabric, SwitchId }
+import ./format {
+  avoids_drained_ports, avoids_failed_ports, describes_cable, has_all_but_drained, is_in_use,
+  lines_of, names_end, undrained,
+}
 import ./wiring { Wiring }
 
 pub type Problem = bad_end | unknown_switch | no_cable | parts_hosts(Text, Text)
@@ -17,9 +23,17 @@ pub fn BadDrain.message(self) -> Text {
   "--drain \"{@value}\": {reason}"
 }
 
+pub spec fn is_rest(cluster: Wiring, values: [Text], rest: Fabric) -> Bool {
+  rest.switches == cluster.fabric.switches
+    and rest.hosts == cluster.fabric.hosts
+    and rest.is_joined_by(undrained(values, rest.switches, cluster.cables))
+}
+
 // Returns the fabric without the cables that have one of these values, a SWITCH:PORT, at an end.
 // They still work, so hosts that they join have to stay connected.
 pub fn drain(cluster: Wiring, values: [Text]) -> Fabric {
+  claim if succeeds { is_rest(cluster, values, result) }
+
   ends = find_ends(cluster, values)
   named = Set.of(ends)
   kept = cluster.cables.filter(cable => not named.has(cable.a) and not named.has(cable.b))
@@ -34,6 +48,11 @@ pub fn drain(cluster: Wiring, values: [Text]) -> Fabric {
 
 // Each value has to name an end of a cable between switches, which may have failed.
 fn find_ends(cluster: Wiring, values: [Text]) -> List<End> {
+  claim if succeeds {
+    result.size == values.size
+      and every i, value in values { names_end(value.bytes, cluster.fabric.switches, result[i]) }
+  }
+
   var switch_ids = Map<Text, SwitchId>(), cabled = Set<End>()
   for id, name in cluster.fabric.switches { switch_ids[name] = SwitchId(id) }
   for cable in cluster.cables + cluster.failed_cables { cabled.extend([cable.a, cable.b]) }

@@ -78,6 +78,38 @@ pub spec fn has_all_that_works(input: [u8], fabric: Fabric) -> Bool {
   }
 }
 
+// One of the values of `--drain` names an end of this cable.
+pub spec fn is_drained(drains: [Text], switches: [Text], cable: Cable) -> Bool {
+  any drain in drains {
+    names_end(drain.bytes, switches, cable.a) or names_end(drain.bytes, switches, cable.b)
+  }
+}
+
+pub spec fn undrained(drains: [Text], switches: [Text], cables: [Cable]) -> [Cable] {
+  cables.filter(cable => not is_drained(drains, switches, cable))
+}
+
+// The fabric has just the hosts and cables that work, less the drained cables.
+pub spec fn has_all_but_drained(input: [u8], drains: [Text], fabric: Fabric) -> Bool {
+  has_working_hosts(lines_of(input), fabric.switches, fabric.hosts) and any cables: List<Cable> {
+    has_working_cables(lines_of(input), fabric.switches, cables)
+      and fabric.is_joined_by(undrained(drains, fabric.switches, cables))
+  }
+}
+
+// None of the fabric's hosts or channels is at either port of a drained cable.
+pub spec fn avoids_drained_ports(input: [u8], drains: [Text], fabric: Fabric) -> Bool {
+  every line in lines_of(input) {
+    every cable: Cable {
+      if describes_cable(line, fabric.switches, cable)
+          and is_drained(drains, fabric.switches, cable) {
+        (every host in fabric.hosts { not cable.fills(host.end()) })
+          and every channel in fabric.channels { not cable.fills(channel.start()) }
+      }
+    }
+  }
+}
+
 // None of the fabric's hosts or channels is at a port of a failed cable.
 pub spec fn avoids_failed_ports(input: [u8], fabric: Fabric) -> Bool {
   every line in lines_of(input) {
@@ -98,6 +130,14 @@ pub spec fn has_unique_names(switches: [Text], hosts: [Host]) -> Bool {
     and every j, host in hosts {
       every i in 0..j { hosts[i].name != host.name }
     }
+}
+
+// The fabric has all that works and isn't drained, and nothing else.
+pub spec fn is_in_use(input: [u8], drains: [Text], fabric: Fabric) -> Bool {
+  has_all_but_drained(input, drains, fabric)
+    and avoids_failed_ports(input, fabric)
+    and avoids_drained_ports(input, drains, fabric)
+    and has_unique_names(fabric.switches, fabric.hosts)
 }
 
 // A switch's line for one host, or nothing if it has no port for that host.

@@ -57,12 +57,13 @@ spec fn keeps_detours_in_check(fabric: Fabric, columns: [Column], options: Optio
     }
 }
 
-// The fabric has all the hosts and cables that the input says are working, and no failed one.
+// The fabric has all the hosts and cables that the input says are working, apart from the drained
+// cables, and no failed or drained one.
 spec fn is_what_was_read(fabric: Fabric) -> Bool {
   any io.Reader.read_all(_) returned input {
-    format.has_all_that_works(input, fabric)
-      and format.avoids_failed_ports(input, fabric)
-      and format.has_unique_names(fabric.switches, fabric.hosts)
+    any cli.read<Options>(_, _, _, _, _) returned options {
+      format.is_in_use(input, options.drains(), fabric)
+    }
   }
 }
 
@@ -276,6 +277,7 @@ fn run(options: Options) {
   if rest is some(fabric) { io.print_error(report.describe_drained(cluster, fabric)) }
 
   in_use: read Fabric = rest else cluster.fabric
+  proof draining.fits_any_input(cluster, options.drains(), in_use)
   draft = draft_tables(in_use, options)
 
   // The simulation reads its memory at random. Any sooner, these would only add to the peak.

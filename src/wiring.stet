@@ -4,15 +4,24 @@ part proofs/wiring
 import ./fabric { Cable, End, Fabric, Host, Port, SwitchId, share_no_port }
 import ./format {
   avoids_failed_ports, describes_cable, describes_host, failed_ports, has_all_that_works,
-  has_unique_names, has_working_cables, has_working_hosts, is_working, names_end, words_on,
+  has_unique_names, has_working_cables, has_working_hosts, is_working, lines_of, names_end,
+  words_on,
 }
 
 // What works, and what doesn't.
-pub data Wiring {
-  fabric: Fabric,
-  cables: List<Cable>,          // those between switches that work
-  failed_cables: List<Cable>,   // those between switches that don't
-  unplugged_hosts: List<Text>,  // the hosts whose own cable has failed
+pub type Wiring {
+  pub readonly fabric: Fabric,
+  pub readonly cables: List<Cable>,          // those between switches that work
+  pub readonly failed_cables: List<Cable>,   // those between switches that don't
+  pub readonly unplugged_hosts: List<Text>,  // the hosts whose own cable has failed
+}
+  claim has_unique_names(@fabric.switches, @fabric.hosts)
+  claim share_no_port(@fabric.hosts, @cables) and @fabric.is_joined_by(@cables)
+
+pub spec fn Wiring.is_read_from(self, input: [u8]) -> Bool {
+  has_all_that_works(input, @fabric)
+    and has_working_cables(lines_of(input), @fabric.switches, @cables)
+    and avoids_failed_ports(input, @fabric)
 }
 
 pub table Problem | message: Str {
@@ -52,11 +61,7 @@ type Reader {
 const byte_order_mark = "\u{feff}"
 
 pub fn parse(input: [u8]) -> Wiring {
-  claim if succeeds { has_all_that_works(input, result.fabric) }
-  claim if succeeds { avoids_failed_ports(input, result.fabric) }
-  claim if succeeds {
-    has_unique_names(result.fabric.switches, result.fabric.hosts)
-  }
+  claim if succeeds { result.is_read_from(input) }
 
   text = input.strip_prefix(byte_order_mark) else input
   var reader = Reader {}, number = 0
