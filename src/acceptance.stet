@@ -14,27 +14,31 @@ import ./promises {
 import ./tables { Column, Lane, no_channel }
 
 pub type Accepted {
+  pub readonly whole: read Fabric,  // with the drained cables too
   pub readonly fabric: read Fabric,
   pub readonly columns: [Column],
   pub readonly lane_count: Size,
 }
   // The tables connect every pair of hosts that working cables join, right to the host's port.
-  claim connects_reachable_pairs(@fabric, @columns)
+  claim connects_reachable_pairs(@whole.channels, @fabric, @columns)
   // No buffers can wait on each other in a circle.
   claim has_no_cycle(@fabric, @columns)
   // Every route is in a lane that exists.
   claim stays_within(@fabric, @columns, @lane_count)
 
 // `ranks` has a list for each lane, with a rank for each channel.
-pub fn accept(fabric: Fabric, columns: [Column], ranks: [List<Int>]) -> Accepted? {
+pub fn accept(whole: Fabric, fabric: Fabric, columns: [Column], ranks: [List<Int>]) -> Accepted? {
   claim if result is some(accepted) {
-    accepted.fabric == fabric and accepted.columns == columns and accepted.lane_count == ranks.size
+    accepted.whole == whole
+      and accepted.fabric == fabric
+      and accepted.columns == columns
+      and accepted.lane_count == ranks.size
   }
 
-  island = fabric.islands()
+  island = whole.islands()
   sources = fabric.sources()
   if columns.size != fabric.hosts.size { return none }
-  if not fabric.channels.all(channel => island[channel.from] == island[channel.to]) { return none }
+  if not whole.channels.all(channel => island[channel.from] == island[channel.to]) { return none }
 
   is_sound = parallel.filled_by(columns.size, id => {
     check_column(fabric, columns[id], fabric.hosts[id].switch, sources, island, ranks)
@@ -42,9 +46,9 @@ pub fn accept(fabric: Fabric, columns: [Column], ranks: [List<Int>]) -> Accepted
 
   if is_sound.has(false) { return none }
 
-  proof sound_routes_connect(fabric, columns, island, ranks)
+  proof sound_routes_connect(whole.channels, fabric, columns, island, ranks)
   proof sound_routes_have_no_cycle(fabric, columns, island, ranks)
-  Accepted { fabric, columns, lane_count: ranks.size }
+  Accepted { whole, fabric, columns, lane_count: ranks.size }
 }
 
 fn check_column(

@@ -1,6 +1,8 @@
 import ./samples { Plan, plan_for }
 
-fn is_accepted(draft: Plan) -> Bool { accept(draft.fabric, draft.columns, draft.ranks) is not none }
+fn is_accepted(draft: Plan) -> Bool {
+  accept(draft.fabric, draft.fabric, draft.columns, draft.ranks) is not none
+}
 
 // The claims would hold of a check that refused everything.
 test "the tables that we build are accepted" (seed: Int) {
@@ -10,6 +12,14 @@ test "the tables that we build are accepted" (seed: Int) {
 test "so are those of larger clusters" {
   expect is_accepted(plan_for(samples.torus(12)))
   expect is_accepted(plan_for(samples.fat_tree(16, 8)))
+}
+
+test "tables have to connect hosts that only a drained cable joins" {
+  whole = samples.build(3, [0, 1, 2], [(0, 1), (1, 2), (2, 0)])
+  line = plan_for(samples.build(3, [0, 1, 2], [(0, 1), (1, 2)]))
+  split = plan_for(samples.build(3, [0, 1, 2], [(0, 1)]))
+  expect accept(whole, line.fabric, line.columns, line.ranks) is not none
+  expect is_accepted(split) and accept(whole, split.fabric, split.columns, split.ranks) is none
 }
 
 type Flaw =

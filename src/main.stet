@@ -41,12 +41,23 @@ claim before shortage.explain(confirmed) {
 spec fn may_be_written(fabric: Fabric, columns: [Column]) -> Bool {
   not shortage.explain called
     and is_what_was_read(fabric)
-    and promises.connects_reachable_pairs(fabric, columns)
+    and connects_all_that_works(fabric, columns)
     and promises.has_no_cycle(fabric, columns)
     and any cli.read<Options>(_, _, _, _, _) returned options {
       promises.stays_within(fabric, columns, options.lanes)
         and keeps_detours_in_check(fabric, columns, options)
     }
+}
+
+// A pair is reachable if working cables join it, even drained ones.
+spec fn connects_all_that_works(fabric: Fabric, columns: [Column]) -> Bool {
+  any io.Reader.read_all(_) returned input {
+    any whole: Fabric {
+      format.has_all_that_works(input, whole)
+        and whole.switches == fabric.switches
+        and promises.connects_reachable_pairs(whole.channels, fabric, columns)
+    }
+  }
 }
 
 // No route has more extra cables than `--max-extra`, or than the report has owned up to.
@@ -126,7 +137,12 @@ fn is_wiring(out: Path, source: Path?, input: [u8]) -> Bool {
 }
 
 // Tables that haven't been through the final check yet.
-type Draft { fabric: read Fabric, columns: List<Column>, ranks: List<List<Int>> }
+type Draft {
+  whole: read Fabric,
+  fabric: read Fabric,
+  columns: List<Column>,
+  ranks: List<List<Int>>,
+}
 
 fn Options.allows(self, measured: Detours) -> Bool {
   most = @max_extra else return true
@@ -143,9 +159,10 @@ fn report_shortage(fabric: Fabric, plan: Plan, refused: Route, available: LaneCo
   confirmed
 }
 
-fn draft_tables(fabric: Fabric, options: Options) -> Draft {
+// `whole` has all the working cables, and `fabric` has those that aren't drained.
+fn draft_tables(whole: Fabric, fabric: Fabric, options: Options) -> Draft {
   claim if succeeds {
-    result.fabric == fabric and result.ranks.size <= options.lanes
+    result.whole == whole and result.fabric == fabric and result.ranks.size <= options.lanes
   }
 
   claim if succeeds { keeps_detours_in_check(fabric, result.columns, options) }
@@ -160,7 +177,7 @@ fn draft_tables(fabric: Fabric, options: Options) -> Draft {
         io.print_error(report.describe_detours(fabric, measured))
       }
 
-      Draft { fabric, columns: take plan.columns, ranks }
+      Draft { whole, fabric, columns: take plan.columns, ranks }
     }
     :fall_short(refused) if options.detour => {
       moved = rerouting.reroute(fabric, plan.columns, plan.load, options.lanes)
@@ -172,7 +189,7 @@ fn draft_tables(fabric: Fabric, options: Options) -> Draft {
 
       io.print_error(report.describe_load(moved.load))
       io.print_error(report.describe_detours(fabric, measured))
-      Draft { fabric, columns: take moved.columns, ranks: take moved.ranks }
+      Draft { whole, fabric, columns: take moved.columns, ranks: take moved.ranks }
     }
     :fall_short(refused) => {
       confirmed = report_shortage(fabric, plan, refused, options.lanes)
@@ -183,9 +200,10 @@ fn draft_tables(fabric: Fabric, options: Options) -> Draft {
 }
 
 fn Draft.accept(self) -> Accepted {
-  claim result.fabric == @fabric and result.lane_count == @ranks.size
+  claim result.whole == @whole and result.fabric == @fabric and result.lane_count == @ranks.size
 
-  acceptance.accept(@fabric, @columns, @ranks) else panic("the tables failed their final check")
+  acceptance.accept(@whole, @fabric, @columns, @ranks)
+    else panic("the tables failed their final check")
 }
 
 // Returns the rest of the report, which is only true once the tables have been accepted too.
@@ -278,7 +296,7 @@ fn run(options: Options) {
 
   in_use: read Fabric = rest else cluster.fabric
   proof draining.fits_any_input(cluster, options.drains(), in_use)
-  draft = draft_tables(in_use, options)
+  draft = draft_tables(cluster.fabric, in_use, options)
 
   // The simulation reads its memory at random. Any sooner, these would only add to the peak.
   cores.use_huge_pages()

@@ -72,12 +72,17 @@ pub spec fn is_path(channels: [Channel], path: [SwitchId]) -> Bool {
   }
 }
 
-// Wherever there's a path from one host to another, the tables deliver.
-pub spec fn connects_reachable_pairs(fabric: Fabric, columns: [Column]) -> Bool {
+// Wherever the working channels have a path from one host to another, the tables deliver. Those
+// include the drained channels, which the fabric doesn't have.
+pub spec fn connects_reachable_pairs(
+  working: [Channel],
+  fabric: Fabric,
+  columns: [Column],
+) -> Bool {
   columns.size == fabric.hosts.size and every destination, receiver in fabric.hosts {
     every sender in fabric.hosts {
       every path: List<SwitchId> {
-        if is_path(fabric.channels, path)
+        if is_path(working, path)
             and path[0] == sender.switch
             and path[path.size - 1] == receiver.switch {
           arrives(

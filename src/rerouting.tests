@@ -7,7 +7,7 @@ fn check(fabric: Fabric, available: LaneCount, preference: Preference) -> Size {
   plan = planning.plan(fabric, available)
   Rerouted { columns, load, ranks } =
     reroute_by(fabric, plan.columns, plan.load, available, preference)
-  expect acceptance.accept(fabric, columns, ranks) is not none and ranks.size <= available
+  expect acceptance.accept(fabric, fabric, columns, ranks) is not none and ranks.size <= available
 
   // The final check leaves out the switches with no hosts.
   islands = fabric.islands()

@@ -145,19 +145,19 @@ proof fn arrival_delivers(fabric: Fabric, column: Column, start: SwitchId, desti
 }
 
 proof fn sound_routes_connect(
+  working: [Channel],
   fabric: Fabric,
   columns: [Column],
   island: [SwitchId],
   ranks: [List<Int>],
 ) {
-  require has_sound_routes(fabric, columns, island, ranks),
-    keeps_to_islands(fabric.channels, island)
-  claim connects_reachable_pairs(fabric, columns)
+  require has_sound_routes(fabric, columns, island, ranks), keeps_to_islands(working, island)
+  claim connects_reachable_pairs(working, fabric, columns)
 
   prove every path: List<SwitchId> {
-    if is_path(fabric.channels, path) { island.get(path[path.size - 1]) == island.get(path[0]) }
+    if is_path(working, path) { island.get(path[path.size - 1]) == island.get(path[0]) }
   } by {
-    path_keeps_to_island(fabric.channels, island, path, path.size - 1)
+    path_keeps_to_island(working, island, path, path.size - 1)
   }
 
   prove every id, receiver in fabric.hosts {
