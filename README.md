@@ -66,6 +66,23 @@ Each lane puts the switches in an order of its own, and takes only routes that g
 
 The busiest channel can carry less than with enough lanes, because rerouting spends longer on balancing. It aims at that load and not at the worst detour, so more lanes don't always make the worst one shorter. On one core, `torus 12 3 3` takes 5 s. On four, `torus 20 3 3`, with 8,000 switches, takes 80 s and 750 MB.
 
+## Draining a cable
+To get the traffic off a cable before it's pulled, name either of its ends with `--drain SWITCH:PORT`. Repeat the option for more cables. The routes keep off it in both directions, and a parallel cable stays in use:
+
+    $ tmp/main examples/ring.txt --drain b:3 --out tmp/tables
+    wiring: 5 switches, 5 hosts, 11 cables (1 failed)
+    drained: 1 cable
+    routes: the busiest channel carries 6, and the average is 5.0
+    lanes: 1 of 8 used, with no cycle in any
+    simulation: 160 of 160 packets arrived in 1,090 ticks, taking 31.1 on average
+
+A cable counts once, however it's named. One that has failed may be named but isn't counted, so the same command works once the wiring lists it as `failed`. The average load leaves out drained cables, and a detour is measured against the shortest route that avoids them.
+
+You get exit code 2 and no tables if a value isn't SWITCH:PORT, if there's no such switch, or if the port is empty or holds a host's cable. A drained cable still works, so **drains that would part two hosts are refused** in the same way, even with `--detour`:
+
+    $ tmp/main examples/ring.txt --drain b:3 --drain b:2
+    cluster-routes: --drain "b:3": the drains would leave no route between ann and bob
+
 ## The wiring
 
     switch left                    # Declare a switch before you plug anything into it.
@@ -92,13 +109,13 @@ Each switch has a line for each host that it can reach, with the port to forward
 src/promises.stet and src/format.stet have the exact words for the tables and the two formats, and src/stages.stet and src/simulation/routes.stet for the simulation. A proof says that nothing wrong is produced. That a run ends, and doesn't panic, is only tested.
 
 **Checked on every run, by checks that are proved never to pass a bad answer.**
-- Tables are only written if they connect every pair of hosts that working cables join. Following their ports from switch to switch takes a packet to the host itself.
+- Tables are only written if they connect every pair of hosts that working cables join, drained or not. Following their ports from switch to switch takes a packet to the host itself.
 - They have no cycle of buffer dependencies, and use no lane past `--lanes`. All that holds with detours too.
-- No route between hosts in written tables is more than `--max-extra` cables longer than the shortest path. With `--detour`, the figures that the report is given are for those very tables, and understate neither how many routes are longer nor the most extra cables.
+- No route between hosts in written tables is more than `--max-extra` cables longer than the shortest path that avoids the drained cables. With `--detour`, the figures that the report is given are for those very tables, and understate neither how many routes are longer nor the most extra cables.
 - A shortage of lanes is only reported with a real cycle for each lane. Each wait in it is made by the refused route, or by an earlier one in that lane. So with the earlier routes where they are, no choice of lanes for the rest would have done. No tables are written after that. With `--detour`, a shortage is only reported if there's a `--max-extra`.
 
 **Proved.**
-- If a wiring is read, the hosts and cables that are used are just those whose lines don't say `failed`. None of them is in a failed cable's port, or shares a port with another.
+- If a wiring is read, the hosts and cables that are used are just those whose lines don't say `failed`, less the cables that `--drain` names. None of them is in a port of a failed or drained cable, or shares a port with another. So no route between hosts in written tables crosses a drained cable, with or without `--detour`.
 - The text of each switch's table has just the ports and lanes of the tables that passed those checks.
 - The lane chooser never takes more lanes than you have. This relies on one check at run time: that each bank of four lanes is the right one when it comes back from the other cores.
 - In the simulation, pieces of different packets never mix in a lane, and no buffer overflows. A piece only enters a buffer that its packet holds, and none is lost, repeated or overtaken. A packet only leaves its last buffer when its receiver has every piece.
@@ -112,6 +129,7 @@ src/promises.stet and src/format.stet have the exact words for the tables and th
 - That the text reaches its file or stream, and that a plain `--out` file gets every switch's table, in order. The report's wording, including that of a shortage, is only tested too. test/audit.py checks the printed tables and shortages against the wiring, with code of its own.
 - That `--detour` always finds tables, what they cost, that they're unchanged if the shortest routes fit, and that `--max-extra` doesn't change them.
 - That the figures on detours aren't too high, so that `--max-extra` refuses nothing needlessly and names the least value that would do. So are the total of routes and the pair that's named.
+- That a bad `--drain` is refused and a good one isn't, the count of drained cables, and the average load. Drains that part two hosts can't pass the check above, but their exit code and message are only tested.
 - The lines of a table that no packet between hosts uses, which the checks don't look at.
 - That `--out` doesn't replace the wiring, and that the simulation gets the options that you gave.
 - That without detours the routes are shortest and balanced, and the same as those of the plain version in src/plain/.
