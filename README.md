@@ -106,36 +106,36 @@ Each switch has a line for each host that it can reach, with the port to forward
       bob port 1 lane 0
 
 ## How sure it is
-src/promises.stet and src/format.stet have the exact words for the tables and the two formats, and src/stages.stet and src/simulation/routes.stet for the simulation. A proof says that nothing wrong is produced. That a run ends, and doesn't panic, is only tested.
+The proofs say that nothing wrong is produced. That a run ends, and doesn't panic, is only tested. The exact claims are in src/main.stet, src/promises.stet and src/format.stet, and for the simulation in src/stages.stet and src/simulation.stet.
 
-**Checked on every run, by checks that are proved never to pass a bad answer.**
-- Tables are only written if they connect every pair of hosts that working cables join, drained or not. Following their ports from switch to switch takes a packet to the host itself.
-- They have no cycle of buffer dependencies, and use no lane past `--lanes`. All that holds with detours too.
-- No route between hosts in written tables is more than `--max-extra` cables longer than the shortest path that avoids the drained cables. With `--detour`, the figures that the report is given are for those very tables, and understate neither how many routes are longer nor the most extra cables.
-- A shortage of lanes is only reported with a real cycle for each lane. Each wait in it is made by the refused route, or by an earlier one in that lane. So with the earlier routes where they are, no choice of lanes for the rest would have done. No tables are written after that. With `--detour`, a shortage is only reported if there's a `--max-extra`.
+**Checked on every run, by checks that are proved never to pass a bad answer.** These hold with or without `--detour`.
+- Written tables take a packet from any host to any other that working cables join it to. A drained cable counts as working here, so no drain can part two hosts.
+- Their buffers can never wait on each other in a circle, and they use no more lanes than `--lanes`.
+- No route is more than `--max-extra` cables longer than the shortest path that avoids the drained cables.
+- The measure of the detours never understates how many routes are longer, or by how many cables at most.
+- If you're told that the lanes ran out, there's a route that would close a real cycle in every lane, given the routes placed before it. You then get no tables. With `--detour`, this only happens if you gave `--max-extra`.
 
 **Proved.**
-- If a wiring is read, the hosts and cables that are used are just those whose lines don't say `failed`, less the cables that `--drain` names. None of them is in a port of a failed or drained cable, or shares a port with another. So no route between hosts in written tables crosses a drained cable, with or without `--detour`.
-- The text of each switch's table has just the ports and lanes of the tables that passed those checks.
-- The lane chooser never takes more lanes than you have. This relies on one check at run time: that each bank of four lanes is the right one when it comes back from the other cores.
-- In the simulation, pieces of different packets never mix in a lane, and no buffer overflows. A piece only enters a buffer that its packet holds, and none is lost, repeated or overtaken. A packet only leaves its last buffer when its receiver has every piece.
-- That holds for the shortcut for one lane too, whose packets are proved to move without gaps.
-- A simulated packet follows the tables to its receiver, and keeps to the lane that they give it. The extra run of `--compare` keeps to lane 0.
+- The hosts and cables that are used are just those whose lines don't say `failed`, less the cables that `--drain` names. No two share a port. So no route crosses a failed or drained cable.
+- The text of each switch's table has just the ports and lanes that passed the checks above.
+- In the simulation, pieces of different packets never mix in a lane, and no buffer overflows. No piece is lost, repeated or overtaken, and a packet only leaves its last buffer when its receiver has every piece.
+- A simulated packet follows the tables that the simulation is given, and keeps to their lane for it. In a run without lanes, as for `--compare`, it keeps to lane 0.
 
-**Checked at run time.** As many simulated packets arrive as were to be sent.
+**Checked on every run, by a plain count.** All the simulated packets arrive, except in the extra run of `--compare`.
 
 **Only tested.**
-- That a valid wiring is read and not refused, and that the tables and shortages which are found do pass their checks.
-- That the text reaches its file or stream, and that a plain `--out` file gets every switch's table, in order. The report's wording, including that of a shortage, is only tested too. test/audit.py checks the printed tables and shortages against the wiring, with code of its own.
-- That `--detour` always finds tables, what they cost, that they're unchanged if the shortest routes fit, and that `--max-extra` doesn't change them.
-- That the figures on detours aren't too high, so that `--max-extra` refuses nothing needlessly and names the least value that would do. So are the total of routes and the pair that's named.
-- That a bad `--drain` is refused and a good one isn't, the count of drained cables, and the average load. Drains that part two hosts can't pass the check above, but their exit code and message are only tested.
-- The lines of a table that no packet between hosts uses, which the checks don't look at.
-- That `--out` doesn't replace the wiring, and that the simulation gets the options that you gave.
-- That without detours the routes are shortest and balanced, and the same as those of the plain version in src/plain/.
-- The incremental cycle check (src/acyclic.stet), and that each route takes the first lane that it fits in. They're compared with plainer versions, down to ones that search from scratch.
+- That the program reads the wiring that you name, and takes your options as you gave them, including every `--drain`.
+- That a valid wiring or drain is accepted, and that a bad one is refused with exit code 2.
+- That the tables and shortages which are found pass their checks, and that `--detour` always finds tables.
+- The lines of a table that no packet between hosts uses. Above, a route always runs from one host to another.
+- That the text reaches its file or stream, that a plain `--out` file gets every switch's table in order, and that `--out` doesn't replace the wiring.
+- What the report prints: its wording, its counts and loads, and the cycles and detours that it shows. test/audit.py checks the printed tables, shortages and detours against the wiring, with code of its own.
+- That without detours the routes are shortest and balanced, and that each takes the first lane that it fits in. The routing and the incremental cycle check are compared with plainer versions.
+- What detours cost, that `--detour` changes nothing if the shortest routes fit, and that `--max-extra` never changes the routes.
+- That detours aren't overstated, so that a refusal names the least `--max-extra` that would accept those routes. Other routes might need less.
 - That the tables don't depend on which cores finish their work first.
-- That the simulation sends each packet once, that a cable carries one flit a tick, who goes first, and that it finds a freeze when there is one. It has to give the same outcome as the plain version in src/plain/, which carries each flit's contents where the real one only counts. The shortcut for one lane is also compared with the long way, tick by tick.
+- That the simulation is given the tables that are written, with their lanes, and the options that you gave.
+- That the simulation sends each packet once, that a cable carries one flit a tick, who goes first, and that it finds a freeze when there is one. It only counts each packet's pieces, so it's compared with a plain version in src/plain/ that carries their contents.
 
 ## Size
 These are whole runs with `--out` on four cores of a shared machine, with 3% of the cables failed. The times vary by a third either way.
