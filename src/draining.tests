@@ -14,6 +14,7 @@ const sample = """
   cable a:5 c:5 failed
   cable c:6 c:4294967295
   cable a:0 spare:0
+
   """
 
 fn drained(values: List<Text>) -> Fabric { drain(wiring.parse(sample), values) }
@@ -70,7 +71,7 @@ test "a switch with no working host may be cut off" {
 }
 
 test "a cluster that's already split may be drained, but not split further" {
-  apart = "\nswitch x\nswitch y\nhost xi x:1\nhost yo y:1\ncable x:2 y:2\ncable x:3 y:3"
+  apart = "switch x\nswitch y\nhost xi x:1\nhost yo y:1\ncable x:2 y:2\ncable x:3 y:3\n"
   cluster = wiring.parse(sample + apart)
   expect drain(cluster, ["a:2", "x:2"]).host_groups() == [[0, 1, 2], [3, 4]]
   expect drain(cluster, ["a:2", "x:2", "x:3"]) fails BadDrain {

@@ -13,6 +13,7 @@ const split = """
   host di b:2 failed
   cable a:3 b:4
   cable b:3 c:3 failed
+
   """
 
 const split_tables = """
@@ -139,7 +140,7 @@ test "the simulation has the packets, buffers and seed that were asked for" with
     (flits, (buffer, ticks_per_flit)) = (each(1, 7), each((1, 2), (3, 1)))
     latency = 2 + (flits - 1) * ticks_per_flit
     options = "--packets 1 --flits {flits} --buffer {buffer}"
-    result = run_command(options, input: "switch a\nhost ann a:1\nhost bob a:2")
+    result = run_command(options, input: "switch a\nhost ann a:1\nhost bob a:2\n")
     expect result.stderr.lines().last()
       == "simulation: 2 of 2 packets arrived in {latency + 1} ticks, taking {latency}.0 on average"
 
@@ -152,8 +153,8 @@ test "a cluster may have nothing to send" with scenarios {
   with_tool(() => {
     for result in [
       run_command("ring --packets 0"),
-      run_command("", input: "switch a\nhost ann a:1"),
-      run_command("", input: "switch a\nhost ann a:1 failed"),
+      run_command("", input: "switch a\nhost ann a:1\n"),
+      run_command("", input: "switch a\nhost ann a:1 failed\n"),
     ] {
       expect result.exit_code == 0 and result.stderr.ends_with("simulation: no packets to send\n")
     }
@@ -170,7 +171,7 @@ test "bad input exits with 2" with scenarios {
     expect run_command("split {each("--lanes", "--flits", "--buffer")} 0").exit_code == 2
     expect run_command("split -o split") == bad_input("--out would overwrite the wiring")
     expect run_command("", input: "") == bad_input("the wiring has no hosts")
-    expect run_command("", input: "switch a\nhost h b:1")
+    expect run_command("", input: "switch a\nhost h b:1\n")
       == bad_input("line 2: no earlier line declares that switch")
   })
 }
@@ -223,7 +224,7 @@ test "with detours the ring fits in one lane, and the report is about those rout
 
 test "a cluster with no routes has no detours" with scenarios {
   with_tool(() => {
-    input = "switch a\nhost ann a:1 {each("", "failed")}"
+    input = "switch a\nhost ann a:1 {each("", "failed")}\n"
     result = run_command("--detour --max-extra 0", input: input)
     expect result.exit_code == 0 and result.stderr.contains("\ndetours: none\n")
   })
@@ -239,6 +240,7 @@ test "each part of a split cluster gets its detours" with scenarios {
       host twin a2:4
       host dead b3:4 failed
       cable a3:4 b4:4 failed
+
       """
 
     input = plain_ring("a", 5) + plain_ring("b", 7) + oddities
@@ -452,7 +454,7 @@ test "a bad drain exits with 2, is quoted, and leaves the old tables" with scena
     )
 
     command = "{each("", "--drain left:3")} --drain {value} {each("", "--out old")}"
-    expect run_command(command, input: bundle + "host di left:2 failed")
+    expect run_command(command, input: bundle + "host di left:2 failed\n")
       == bad_input("--drain \"{value}\": {reason}")
     expect read_file("old") == "old tables"
   })

@@ -14,6 +14,7 @@ const sample = """
   cable b:7 a:9
   cable a:3 b:8
   cable b:3 c:3 failed
+
   """
 
 test "only the working cables become channels, in order of switch and port" {
@@ -58,11 +59,11 @@ test "a wiring means the same however an editor lays it out and saves it" (seed:
   }
 
   (mark, line_end) = (each("", "\u{feff}"), each("\n", "\r\n"))
-  expect parse("{mark}{lines.join(line_end)}{line_end.repeat(rng.below(3))}") == parse(sample)
+  expect parse("{mark}{lines.join(line_end)}{line_end.repeat(1 + rng.below(3))}") == parse(sample)
 }
 
 fn problem_with(line: [u8]) -> Problem? {
-  _ = parse(concat(["switch a\nhost ann a:1 failed\n", line])) catch bad {
+  _ = parse(concat(["switch a\nhost ann a:1 failed\n", line, "\n"])) catch bad {
     expect bad.number == 3
     return bad.problem
   }
@@ -99,6 +100,7 @@ test "damaged input is read or refused, and never panics" (position: u16, new_by
   var input = copy sample.bytes
   index = Int(position) % input.size
   if new_byte is some(byte) { input[index] = byte } else { input.truncate(index) }
+  input.extend(each("", "\n"))
   _ = parse(input) catch bad {
     expect 1 <= bad.number <= 13
     return

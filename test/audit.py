@@ -191,7 +191,7 @@ def audit_drains(wiring, seed):
     values = [rng.choice(words[1:3]) for words in rng.choices(cables, k=rng.randint(1, 6))]
     drains = " ".join(f"--drain {value}" for value in values)
     drained = [words for words in cables if len(words) == 3 and set(words) & set(values)]
-    pulled = "\n".join(" ".join(words + ["failed"] * (words in drained)) for words in lines)
+    pulled = "".join(" ".join(words + ["failed"] * (words in drained)) + "\n" for words in lines)
 
     (homes, before), (_, after) = read_wiring(wiring), read_wiring(pulled)
     joined = {host: reachable_from(home, before) for host, home in homes.items()}
@@ -228,7 +228,7 @@ def random_wiring(seed):
     for i in range(rng.randint(size, 2 * size)):
         a, b, port = i % size, rng.randrange(size), size + 2 * i
         lines.append(f"cable s{a}:{port} s{b}:{port + 1}" + " failed" * (i % 10 == 9))
-    return "\n".join(lines)
+    return "\n".join(lines) + "\n"
 
 
 def generate(shape):
