@@ -1,5 +1,5 @@
 // These tests run the real main on a simulated machine.
-import server/scenarios { CommandResult, check_all_or_nothing, read_file, run_command }
+import server/scenarios { CommandResult, check_all_or_nothing, read_file, run_command, write_file }
 
 const ring: Str = embed "../examples/ring.txt"
 
@@ -173,6 +173,19 @@ test "bad input exits with 2" with scenarios {
     expect run_command("", input: "") == bad_input("the wiring has no hosts")
     expect run_command("", input: "switch a\nhost h b:1\n")
       == bad_input("line 2: no earlier line declares that switch")
+  })
+}
+
+fn cut_short(line: Int) -> CommandResult {
+  bad_input("line {line}: the wiring is cut short, since it doesn't end with a line feed")
+}
+
+test "a wiring that has lost its last `failed` is refused" with scenarios {
+  with_tool(() => {
+    expect run_command("", input: ring[..ring.size - 8]) == cut_short(19)
+
+    write_file("w", ring.replace("\n", "\r\n").trim_suffix("ed\r\n"))
+    expect run_command("w --detour") == cut_short(19)
   })
 }
 
