@@ -9,6 +9,8 @@ pub spec fn lines_of(input: [u8]) -> [[u8]] {
   (input.strip_prefix("\u{feff}".bytes) else input).parts('\n')
 }
 
+pub spec fn has_whole_lines(input: [u8]) -> Bool { input.is_empty() or input.last() == '\n' }
+
 pub spec fn words_on(line: [u8]) -> [[u8]] { line.cut('#').0.word_list() }
 
 // The word is SWITCH:PORT for this end.

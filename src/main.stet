@@ -68,12 +68,12 @@ spec fn keeps_detours_in_check(fabric: Fabric, columns: [Column], options: Optio
     }
 }
 
-// The fabric has all the hosts and cables that the input says are working, apart from the drained
-// cables, and no failed or drained one.
+// The input's lines are all whole. The fabric has all the hosts and cables that they say are
+// working, apart from the drained cables, and no failed or drained one.
 spec fn is_what_was_read(fabric: Fabric) -> Bool {
   any io.Reader.read_all(_) returned input {
     any cli.read<Options>(_, _, _, _, _) returned options {
-      format.is_in_use(input, options.drains(), fabric)
+      format.has_whole_lines(input) and format.is_in_use(input, options.drains(), fabric)
     }
   }
 }

@@ -189,6 +189,23 @@ test "a wiring that has lost its last `failed` is refused" with scenarios {
   })
 }
 
+test "a wiring that's cut inside any line gets no tables, and no other complaint" with scenarios {
+  with_tool(() => {
+    whole = each(
+      "switch a\nhost ann a:1\nhost bob a:22 failed\n",
+      "\u{feff}switch a\r\nhost zoë a:1\r\n \r\n# end\r\n",
+      "router r\nswitch a\n",
+    )
+
+    for size in 1..whole.size {
+      input = whole.bytes[..size]
+      if input.ends_with("\n") { continue }
+      expect run_command("--out old", input: input) == cut_short(input.split('\n').count())
+      expect read_file("old") == "old tables"
+    }
+  })
+}
+
 test "the report is the same wherever the tables go" with scenarios {
   with_tool(() => {
     printed = run_command("ring --compare")
