@@ -15,6 +15,7 @@
 9. With `--detour` and no `--max-extra`, every valid wiring gets tables, in any number of lanes. Rules 1, 2, 3 and 8 hold for tables with detours too.
 10. No accepted route is more than `--max-extra` cables longer than the shortest, and the report never understates a detour. The shortest is the shortest that avoids the drained cables.
 11. Accepted tables send no packet over a drained cable, in either direction, with or without `--detour`.
+12. A wiring that's cut anywhere inside a line gets no tables.
 
 ## Other rules
 - First fit decides whether the lanes suffice: they don't if a shortest route fits in no lane beside those placed before it. There's no slow search for a better assignment.
@@ -30,7 +31,6 @@
 - Drains that would part two hosts which working cables join exit with 2, and name such a pair and one of the drains between them. Switches with no working host may be cut off, and then get empty tables.
 - Any other drains give the tables that the wiring would get if those cables had failed. The report from the line on routes onward is the same too, so it says that no working cable joins two switches if all are drained.
 - A `--drain` is read like a port in the wiring, so `a:02` is `a:2`. A cable from a switch to itself can be drained, and counts. If a drain is refused, that's all that is printed.
-- The wiring has no end marker, so one that's cut short is taken as whole.
 - `--packets` and `--flits` have no cap below 2^32. Too many packets run out of memory, and the old tables are kept.
 - The same wiring and options always give the same tables and report, on any number of cores. `--seed` only changes the simulation.
 - Hosts on one switch share their route and lane to each destination. Switches are not destinations.

@@ -93,7 +93,7 @@ You get exit code 2 and no tables if a value isn't SWITCH:PORT, if there's no su
     cable left:3 right:3           # A cable works in both directions.
     cable left:4 right:4 failed
 
-**A wiring that's cut short is taken as whole,** since it has no end marker. Tables for the part that's left then replace the old ones, with exit code 0, and if the cut falls just before a `failed`, they use the failed cable. So check that whatever wrote the wiring finished.
+Every line ends with a line feed, even the last. Otherwise the wiring is refused as `cut short`, with exit code 2, whatever else is wrong with its lines. **A cut between two lines can't be seen,** since the wiring has no end marker. Tables for the part that's left then replace the old ones, with exit code 0. So check that whatever wrote the wiring finished.
 
 ## The tables
 Each switch has a line for each host that it can reach, with the port to forward by. If it has hosts of its own, the line also gives the lane that *their* packets start in. A packet keeps its lane all the way.
@@ -116,6 +116,7 @@ The proofs say that nothing wrong is produced. That a run ends, and doesn't pani
 - If you're told that the lanes ran out, there's a route that would close a real cycle in every lane, given the routes placed before it. You then get no tables. With `--detour`, this only happens if you gave `--max-extra`.
 
 **Proved.**
+- A wiring that ends inside a line gets no tables.
 - The hosts and cables that are used are just those whose lines don't say `failed`, less the cables that `--drain` names. No two share a port. So no route crosses a failed or drained cable.
 - The text of each switch's table has just the ports and lanes that passed the checks above.
 - In the simulation, pieces of different packets never mix in a lane, and no buffer overflows. No piece is lost, repeated or overtaken, and a packet only leaves its last buffer when its receiver has every piece.

@@ -4,8 +4,8 @@ part proofs/wiring
 import ./fabric { Cable, End, Fabric, Host, Port, SwitchId, share_no_port }
 import ./format {
   avoids_failed_ports, describes_cable, describes_host, failed_ports, has_all_that_works,
-  has_unique_names, has_working_cables, has_working_hosts, is_working, lines_of, names_end,
-  words_on,
+  has_unique_names, has_whole_lines, has_working_cables, has_working_hosts, is_working, lines_of,
+  names_end, words_on,
 }
 
 // What works, and what doesn't.
@@ -19,12 +19,14 @@ pub type Wiring {
   claim share_no_port(@fabric.hosts, @cables) and @fabric.is_joined_by(@cables)
 
 pub spec fn Wiring.is_read_from(self, input: [u8]) -> Bool {
-  has_all_that_works(input, @fabric)
+  has_whole_lines(input)
+    and has_all_that_works(input, @fabric)
     and has_working_cables(lines_of(input), @fabric.switches, @cables)
     and avoids_failed_ports(input, @fabric)
 }
 
 pub table Problem | message: Str {
+  cut_short       | "the wiring is cut short, since it doesn't end with a line feed"
   not_utf8        | "the line isn't UTF-8"
   unknown_line    | "expected 'switch NAME', 'host NAME SWITCH:PORT' or 'cable SWITCH:PORT SWITCH:PORT'"
   bad_name        | "a name can't have a space, a colon or a control character in it"
@@ -62,6 +64,11 @@ const byte_order_mark = "\u{feff}"
 
 pub fn parse(input: [u8]) -> Wiring {
   claim if succeeds { result.is_read_from(input) }
+
+  // What's left of a line may still be valid, as it is without its `failed`.
+  if not input.is_empty() and not input.ends_with("\n") {
+    fail BadLine { number: input.split('\n').count(), problem: :cut_short }
+  }
 
   text = input.strip_prefix(byte_order_mark) else input
   var reader = Reader {}, number = 0
