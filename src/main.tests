@@ -1,5 +1,7 @@
 // These tests run the real main on a simulated machine.
-import server/scenarios { CommandResult, check_all_or_nothing, read_file, run_command, write_file }
+import server/scenarios {
+  CommandResult, check_all_or_nothing, read_file, run_command, start_command, write_file,
+}
 
 const ring: Str = embed "../examples/ring.txt"
 
@@ -495,5 +497,37 @@ test "drains that would part two hosts exit with 2, and leave the old tables" wi
     expect run_command("ring --drain a:2 --drain c:3 {each("", "--detour", "--out old")}")
       == bad_input("--drain \"a:2\": the drains would leave no route between ann and bob")
     expect read_file("old") == "old tables"
+  })
+}
+
+fn write_failed(message: Str) -> CommandResult {
+  CommandResult { exit_code: 3, stderr: "cluster-routes: couldn't write the tables: {message}\n" }
+}
+
+fn gave_way() -> CommandResult {
+  write_failed("another run is using that file, so try again later")
+}
+
+// Runs the ring, and calls `meanwhile` while the run waits for it. Returns the exit code.
+fn run_slowly(options: Str, meanwhile: fn()) -> Int? {
+  slow = start_command(options)
+  expect slow.wait_for_exit(1s) is none
+  meanwhile()
+  slow.type_text(ring)
+  slow.close_input()
+  slow.wait_for_exit(1m)
+}
+
+test "an older run can't undo a drain, which has to be tried again" with scenarios {
+  with_tool(() => {
+    drain = "ring --drain b:3 --out old"
+    exit_code = run_slowly("--out old", () => {
+      expect run_command(drain) == gave_way()
+      expect read_file("old") == "old tables"
+    })
+
+    expect exit_code == 0 and read_file("old") == ring_tables
+    expect run_command(drain).exit_code == 0
+    expect read_file("old") == run_command("ring --drain b:3").stdout
   })
 }
