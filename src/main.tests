@@ -1,4 +1,5 @@
 // These tests run the real main on a simulated machine.
+import sim
 import server/scenarios {
   CommandResult, check_all_or_nothing, read_file, run_command, start_command, write_file,
 }
@@ -529,5 +530,27 @@ test "an older run can't undo a drain, which has to be tried again" with scenari
     expect exit_code == 0 and read_file("old") == ring_tables
     expect run_command(drain).exit_code == 0
     expect read_file("old") == run_command("ring --drain b:3").stdout
+  })
+}
+
+test "wherever a run is held up, it never replaces the tables of a newer wiring" with scenarios {
+  with_tool(() => {
+    (out, operation) = (each("old", "new"), each(1..=80))
+    command = "ring --packets 1 --out {out}"
+    (older, newer) = sim.pause_at_file_operation(
+      operation,
+      1m,
+      () => run_command(command),
+      _ => {
+        write_file("ring", ring.replace("bob", "ben"))
+        run_command(command)
+      },
+    )
+
+    if operation == 80 { expect newer is none }  // So no operation was left out.
+    expect older.exit_code == 0
+    if newer is some(result) and result != gave_way() {
+      expect result.exit_code == 0 and read_file(out) == ring_tables.replace("bob", "ben")
+    }
   })
 }
