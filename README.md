@@ -83,6 +83,15 @@ You get exit code 2 and no tables if a value isn't SWITCH:PORT, if there's no su
     $ tmp/main examples/ring.txt --drain b:3 --drain b:2
     cluster-routes: --drain "b:3": the drains would leave no route between ann and bob
 
+## Saving to a file
+**Only one run at a time may use an `--out` file,** from before it reads its wiring until it ends. A second run exits with 3 at once, says `another run`, and writes no tables, however the path is spelled. It isn't queued, so **retry it,** or its drain or newer wiring never takes effect. A run that's been killed blocks nobody, and runs to different files or to streams never block each other.
+
+The runs lock a hidden file, `.NAME.cluster-routes-lock`, which stays beside the tables. That has limits:
+- A run that's suspended, or waiting for its input, still blocks others.
+- If the lock can't be made or opened, or the disk has no locks, the run exits with 3 and keeps the old tables. So users who share the tables all need access to that file. Runs on different machines only see each other if the disk shares its locks between them.
+- If the lock is removed during a run, or `--out` comes to lead elsewhere, that run exits with 3 and saves nothing. It checks this just before it replaces the file.
+- Other programs aren't kept out, and that includes a shell's `>`. Two hard links count as different files, since a save replaces only one of them.
+
 ## The wiring
 
     switch left                    # Declare a switch before you plug anything into it.
@@ -130,6 +139,7 @@ The proofs say that nothing wrong is produced. That a run ends, and doesn't pani
 - That the tables and shortages which are found pass their checks, and that `--detour` always finds tables.
 - The lines of a table that no packet between hosts uses. Above, a route always runs from one host to another.
 - That the text reaches its file or stream, that a plain `--out` file gets every switch's table in order, and that `--out` doesn't replace the wiring.
+- That runs to one `--out` file take turns.
 - What the report prints: its wording, its counts and loads, and the cycles and detours that it shows. test/audit.py checks the printed tables, shortages and detours against the wiring, with code of its own.
 - That without detours the routes are shortest and balanced, and that each takes the first lane that it fits in. The routing and the incremental cycle check are compared with plainer versions.
 - What detours cost, that `--detour` changes nothing if the shortest routes fit, and that `--max-extra` never changes the routes.

@@ -1,4 +1,4 @@
-// The command itself. It alone reads and writes, and the other modules only compute.
+// The command itself. Apart from output and printing, the other modules only compute.
 import cli
 import cores
 import file_changes
@@ -11,6 +11,7 @@ import ./draining
 import ./fabric { Fabric }
 import ./format
 import ./lanes { LaneCount, Route }
+import ./output { Output }
 import ./planning { Plan }
 import ./printing
 import ./promises
@@ -106,6 +107,12 @@ fn Options.drains(self) -> List<Text> { @drain.map(value => value.text()) }
 
 // The ways that a run can fail. Each one holds the message for the user.
 type Failure = bad_input(Text) | too_few_lanes(Text) | write_failed(Text)
+
+fn Failure.of(reason: output.Refusal) -> Failure {
+  match reason {
+    :in_use => :write_failed("another run is using that file, so try again later")
+  }
+}
 
 fn read_wiring(path: Path?, out: Path?) -> Wiring {
   input = io.reader_or_stdin(path).read_all() catch e { fail Failure.bad_input("{e}") }
@@ -245,11 +252,11 @@ fn write_and_sync(accepted: Accepted, edit file: file_changes.Writer) -> io.Erro
 // The simulation takes about as long as checking, writing and syncing the tables, so it runs beside
 // them. The new file only replaces the old one after both. Returns false, having done nothing, if
 // no file can be begun there, as for a pipe, or if it's a link, which may lead to a stream.
-fn save_while_simulating(draft: Draft, options: Options, out: Path) -> Bool {
-  if is_link(out) { return false }
+fn save_while_simulating(draft: Draft, options: Options, out: Output) -> Bool {
+  if is_link(out.path) { return false }
 
   var has_begun = false
-  file_changes.save_by_writer(out, (edit file) => {
+  file_changes.save_by_writer(out.path, (edit file) => {
     has_begun = true
     var saving = cores.fold(
       Part.all,
@@ -268,6 +275,7 @@ fn save_while_simulating(draft: Draft, options: Options, out: Path) -> Bool {
     file = take saving.file
     io.print_error(saving.ending)
     if saving.failure is some(e) { fail e }
+    out.confirm()
   }) catch e {
     if has_begun { fail e }
   }
@@ -276,15 +284,19 @@ fn save_while_simulating(draft: Draft, options: Options, out: Path) -> Bool {
 }
 
 // What's printed can't be taken back, so here the simulation comes first.
-fn simulate_and_print(draft: Draft, options: Options, out: Path?) {
+fn simulate_and_print(draft: Draft, options: Options, out: Output?) {
   accepted = draft.accept()
   io.print_error(draft.simulate(options))
-  io.save_or_print(out, add => printing.write(accepted.fabric, accepted.columns, add))
+  io.save_or_print(out?.path, add => {
+    printing.write(accepted.fabric, accepted.columns, add)
+    if out is some(target) { target.confirm() }
+  })
 }
 
 fn run(options: Options) {
-  out = options.out?.path()
-  cluster = read_wiring(options.wiring?.path(), out)
+  // This comes first, so that no run which reads a newer wiring can be overwritten by this one.
+  out = options.out.map(file => output.reserve(file.path())) catch e { fail Failure.of(e) }
+  cluster = read_wiring(options.wiring?.path(), out?.path)
   rest: Fabric? = if options.drain.is_empty() {
     none
   } else {
@@ -301,7 +313,7 @@ fn run(options: Options) {
   // The simulation reads its memory at random. Any sooner, these would only add to the peak.
   cores.use_huge_pages()
   {
-    if out is some(path) and save_while_simulating(draft, options, path) { return }
+    if out is some(target) and save_while_simulating(draft, options, target) { return }
     simulate_and_print(draft, options, out)
   } catch e {
     fail Failure.write_failed("{e}")
