@@ -554,3 +554,15 @@ test "wherever a run is held up, it never replaces the tables of a newer wiring"
     }
   })
 }
+
+fn would_overwrite() -> CommandResult { bad_input("--out would overwrite the wiring") }
+
+test "--out doesn't replace a wiring whose comments were stripped in a pipe" with scenarios {
+  with_tool(() => {
+    input = "switch left\nswitch right\nhost ann left:1\nhost bob right:1\ncable left:3 right:3\n"
+    write_file("w", "# Our cluster.\n{input}")
+    expect run_command("--out w", input: input) == would_overwrite()
+    expect read_file("w") == "# Our cluster.\n{input}"
+    expect run_command("w") == run_command("", input: input)
+  })
+}
