@@ -1,7 +1,8 @@
 // These tests run the real main on a simulated machine.
+import random
 import sim
 import server/scenarios {
-  CommandResult, check_all_or_nothing, read_file, run_command, start_command, write_file,
+  CommandResult, check_all_or_nothing, main_host, read_file, run_command, start_command, write_file,
 }
 
 const ring: Str = embed "../examples/ring.txt"
@@ -564,5 +565,70 @@ test "--out doesn't replace a wiring whose comments were stripped in a pipe" wit
     expect run_command("--out w", input: input) == would_overwrite()
     expect read_file("w") == "# Our cluster.\n{input}"
     expect run_command("w") == run_command("", input: input)
+  })
+}
+
+// Mostly lines of a wiring, so that it's often valid. The comments can put any of them far down.
+fn random_file(seed: Int) -> Text {
+  var rng = random.new(seed), lines = List<Text>()
+  strays: List<Text> = ["  host port 1 lane 0", "switch a", "x".repeat(9000), " ".repeat(9000)]
+  for line in ["switch a", " switch é", "cable a:2 é:2", "host ann a:1 failed", "host zoë é:1"] {
+    if rng.chance(0.2) { lines.push("#".repeat(rng.between(4000, 4100))) }
+    if rng.chance(0.85) { lines.push(line) }
+    if rng.chance(0.1) { lines.push(strays[rng.below(strays.size)]) }
+  }
+
+  "\u{feff}".repeat(rng.below(2)) + lines.join(if rng.chance(0.5) { "\n" } else { "\r\n" })
+}
+
+test "--out is refused just when the command would take it as a wiring" (seed: Int) with scenarios {
+  with_tool(() => {
+    text = random_file(seed)
+    is_valid = run_command("", input: "{text}\n").exit_code == 0
+    for contents in ["{text}", "{text}\n"] {
+      write_file("w", contents)
+      result = run_command("split --packets 0 --out w")
+      if is_valid {
+        expect result == would_overwrite() and read_file("w") == contents
+      } else {
+        expect result.exit_code == 0 and read_file("w") == split_tables
+      }
+    }
+  })
+}
+
+test "a wiring that's put at --out before the tables are drafted is kept too" with scenarios {
+  with_tool(() => {
+    operation = each(1..=80)
+    (result, was_put) = sim.pause_at_file_operation(
+      operation,
+      1m,
+      () => run_command("split --out old"),
+      _ => {
+        is_drafted =
+          main_host().edit_disk(disk => disk.files.any((_, text) => text == split_tables.bytes))
+        if not is_drafted { write_file("old", ring) }
+        not is_drafted
+      },
+    )
+
+    if operation == 1 { expect was_put == true }
+    if operation == 80 { expect was_put is none }  // So no operation was left out.
+    if was_put != true { return }
+    expect result.exit_code == 2 and result.stderr.ends_with(would_overwrite().stderr)
+    expect read_file("old") == ring
+  })
+}
+
+test "old tables are replaced, even if their names are a wiring's words" with scenarios {
+  with_tool(() => {
+    input = each(
+      "switch a\nswitch mid\nswitch b\nhost host a:1\nhost cable b:1\ncable a:2 mid:1\ncable mid:2 b:2\n",
+      "switch host\nhost switch host:1\n",
+      "switch a\nhost ann a:1 failed\n",
+    )
+
+    expect run_command("--out new", input: input).exit_code == 0
+    expect run_command("split --out new").exit_code == 0 and read_file("new") == split_tables
   })
 }
