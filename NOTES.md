@@ -16,7 +16,7 @@
 10. No accepted route is more than `--max-extra` cables longer than the shortest, and the report never understates a detour. The shortest is the shortest that avoids the drained cables.
 11. Accepted tables send no packet over a drained cable, in either direction, with or without `--detour`.
 12. A wiring that's cut anywhere inside a line gets no tables.
-13. `--out` never replaces the tables of a run that began while this one was under way.
+13. `--out` never replaces a valid wiring, or the tables of a run that began while this one was under way.
 
 ## Other rules
 - First fit decides whether the lanes suffice: they don't if a shortest route fits in no lane beside those placed before it. There's no slow search for a better assignment.
@@ -41,7 +41,7 @@
 - Switches and hosts share one set of names. A name has no space, colon, `#` or control character.
 - A port holds one cable, even if that cable has failed. Parallel cables are allowed, and so is one from a switch to itself, which is never used.
 - A wiring with no hosts is refused, so that an empty pipe can't replace good tables.
-- `--out` is replaced whole or not at all, and may not be the wiring. A pipe doesn't name its file, so any file that has just the bytes that were read counts as the wiring, even a copy. A file that was changed on its way through the pipe isn't recognized.
+- `--out` is replaced whole or not at all, and may not be the file or pipe that's named as the wiring. It's checked for a wiring once the input has been read, and again just before it's replaced. A file that can't be read might hold one, so it's kept, with exit code 3.
 - A run that gives way to `another run` prints only that, even if its wiring is bad. Any other trouble with the lock is only reported when the tables would be saved.
 - No tables appear until the simulation has ended. A hidden draft of `--out` is written beside it meanwhile, and if the run is killed, the next save removes that draft.
 - The report's line on the routes appears once the lanes are chosen, and the rest when the simulation has ended.

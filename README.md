@@ -84,13 +84,16 @@ You get exit code 2 and no tables if a value isn't SWITCH:PORT, if there's no su
     cluster-routes: --drain "b:3": the drains would leave no route between ann and bob
 
 ## Saving to a file
+**`--out` won't replace a wiring.** If the file holds a valid one, with or without its last line feed, the run exits with 2, whatever wiring it read. Other files aren't recognized, and are replaced like old tables. That includes a wiring that has a mistake in it, or no hosts.
+
 **Only one run at a time may use an `--out` file,** from before it reads its wiring until it ends. A second run exits with 3 at once, says `another run`, and writes no tables, however the path is spelled. It isn't queued, so **retry it,** or its drain or newer wiring never takes effect. A run that's been killed blocks nobody, and runs to different files or to streams never block each other.
 
 The runs lock a hidden file, `.NAME.cluster-routes-lock`, which stays beside the tables. That has limits:
 - A run that's suspended, or waiting for its input, still blocks others.
 - If the lock can't be made or opened, or the disk has no locks, the run exits with 3 and keeps the old tables. So users who share the tables all need access to that file. Runs on different machines only see each other if the disk shares its locks between them.
 - If the lock is removed during a run, or `--out` comes to lead elsewhere, that run exits with 3 and saves nothing. It checks this just before it replaces the file.
-- Other programs aren't kept out, and that includes a shell's `>`. Two hard links count as different files, since a save replaces only one of them.
+- Other programs aren't kept out, and that includes a shell's `>`. So a wiring that one puts there in the last moment of a run can still be lost.
+- Two hard links count as different files, since a save replaces only one of them.
 
 ## The wiring
 
@@ -138,7 +141,7 @@ The proofs say that nothing wrong is produced. That a run ends, and doesn't pani
 - That a valid wiring or drain is accepted, and that a bad one is refused with exit code 2.
 - That the tables and shortages which are found pass their checks, and that `--detour` always finds tables.
 - The lines of a table that no packet between hosts uses. Above, a route always runs from one host to another.
-- That the text reaches its file or stream, that a plain `--out` file gets every switch's table in order, and that `--out` doesn't replace the wiring.
+- That the text reaches its file or stream, that a plain `--out` file gets every switch's table in order, and that `--out` doesn't replace a wiring.
 - That runs to one `--out` file take turns.
 - What the report prints: its wording, its counts and loads, and the cycles and detours that it shows. test/audit.py checks the printed tables, shortages and detours against the wiring, with code of its own.
 - That without detours the routes are shortest and balanced, and that each takes the first lane that it fits in. The routing and the incremental cycle check are compared with plainer versions.

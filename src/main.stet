@@ -105,42 +105,19 @@ Options is cli.Cli {
 
 fn Options.drains(self) -> List<Text> { @drain.map(value => value.text()) }
 
-// The ways that a run can fail. Each one holds the message for the user.
-type Failure = bad_input(Text) | too_few_lanes(Text) | write_failed(Text)
+// The ways that a run can fail, apart from its output. Each one holds the message for the user.
+type Failure = bad_input(Text) | too_few_lanes(Text)
 
-fn Failure.of(reason: output.Refusal) -> Failure {
-  match reason {
-    :in_use => :write_failed("another run is using that file, so try again later")
-  }
-}
-
-fn read_wiring(path: Path?, out: Path?) -> Wiring {
+fn read_wiring(path: Path?) -> Wiring {
   input = io.reader_or_stdin(path).read_all() catch e { fail Failure.bad_input("{e}") }
   cluster = wiring.parse(input) catch e {
     fail Failure.bad_input("line {e.number}: {e.problem.message}")
   }
 
   // This is most likely an empty pipe, and its tables shouldn't replace good ones.
-  if cluster.fabric.hosts.is_empty() and cluster.unplugged_hosts.is_empty() {
-    fail Failure.bad_input("the wiring has no hosts")
-  }
-
-  if out is some(target) and is_wiring(target, path, input) {
-    fail Failure.bad_input("--out would overwrite the wiring")
-  }
+  if not cluster.has_hosts() { fail Failure.bad_input("the wiring has no hosts") }
 
   cluster
-}
-
-// A pipe doesn't say which file it was filled from, so the wiring is also known by its contents.
-fn is_wiring(out: Path, source: Path?, input: [u8]) -> Bool {
-  {
-    if source is some(path) and io.is_same_file(path, out) { return true }
-    stat = io.stat(out) else return false
-    stat.kind is :file and stat.size == input.size and io.read(out) == input
-  } catch e {
-    fail Failure.write_failed("{e}")
-  }
 }
 
 // Tables that haven't been through the final check yet.
@@ -295,8 +272,10 @@ fn simulate_and_print(draft: Draft, options: Options, out: Output?) {
 
 fn run(options: Options) {
   // This comes first, so that no run which reads a newer wiring can be overwritten by this one.
-  out = options.out.map(file => output.reserve(file.path())) catch e { fail Failure.of(e) }
-  cluster = read_wiring(options.wiring?.path(), out?.path)
+  out = options.out.map(file => output.reserve(file.path()))
+  cluster = read_wiring(options.wiring?.path())
+  if out is some(target) { target.refuse_wiring(options.wiring?.path()) }
+
   rest: Fabric? = if options.drain.is_empty() {
     none
   } else {
@@ -312,25 +291,26 @@ fn run(options: Options) {
 
   // The simulation reads its memory at random. Any sooner, these would only add to the peak.
   cores.use_huge_pages()
-  {
-    if out is some(target) and save_while_simulating(draft, options, target) { return }
-    simulate_and_print(draft, options, out)
-  } catch e {
-    fail Failure.write_failed("{e}")
-  }
+  if out is some(target) and save_while_simulating(draft, options, target) { return }
+  simulate_and_print(draft, options, out)
 }
 
 fn report_error(exit_code: u8, message: Str) -> u8 {
   io.report(exit_code, "{system.unquoted_line("{program}: {message}")}")
 }
 
+fn report_unwritten(reason: Str) -> u8 { report_error(3, "couldn't write the tables: {reason}") }
+
 fn main() -> u8 {
   options = cli.read<Options>(program) catch e { return cli.report(e) }
   run(options) catch failure {
     return match failure {
-      :too_few_lanes(message) => report_error(1, message)
-      :bad_input(message) => report_error(2, message)
-      :write_failed(message) => report_error(3, "couldn't write the tables: {message}")
+      Failure(:too_few_lanes(message)) => report_error(1, message)
+      Failure(:bad_input(message)) => report_error(2, message)
+      output.Refusal(:is_wiring) => report_error(2, "--out would overwrite the wiring")
+      output.Refusal(:in_use) =>
+        report_unwritten("another run is using that file, so try again later")
+      io.Error(e) => report_unwritten("{e}")
     }
   }
 

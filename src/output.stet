@@ -7,8 +7,21 @@ import codec
 import file_details
 import io
 import sha256
+import ./wiring
 
-pub type Refusal = in_use
+pub type Refusal = in_use | is_wiring
+
+// Tables can run to gigabytes, so this only reads on while the file could still be a wiring.
+fn holds_wiring(path: Path) -> Bool {
+  file = io.open(path) catch io.Error { reason: :missing, .. } { return false }
+  var size = 4096
+  while file.read_exact(0, size) is some(start) {
+    if not wiring.may_begin_with(start) { return false }
+    size *= 4
+  }
+
+  wiring.is_valid(file.read_all())
+}
 
 const longest_name = 255
 const lock_suffix = ".cluster-routes-lock"
@@ -51,11 +64,21 @@ pub fn reserve(take path: Path) -> Output {
   Output { path, lock: held }
 }
 
+// Refuses early, before any work is done. A file that can't be read is left for `confirm`, since it
+// may be a stream's.
+pub fn Output.refuse_wiring(self, source: Path?) {
+  if source is some(path) and io.is_same_file(path, @path) { fail Refusal.is_wiring }
+  is_wiring = io.stat(@path)?.kind == :file and (holds_wiring(@path) catch _ { false })
+  if is_wiring { fail Refusal.is_wiring }
+}
+
 // This is the last step before new tables replace the old. It fails if the lock isn't held, or is
 // no longer the one that another run would ask for, as when a link or a folder has been replaced.
+// It also fails if a wiring has been put there meanwhile.
 pub fn Output.confirm(self) {
   path = lock_path(@path) else return
   if @failure is some(failure) { fail failure }
   is_held = @lock is some(file) and io.stat(path) is some(stat) and stat.is_same_file(file.stat())
   if not is_held { fail io.error(@path, :changed) }
+  if holds_wiring(@path) { fail Refusal.is_wiring }
 }

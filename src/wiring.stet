@@ -25,6 +25,10 @@ pub spec fn Wiring.is_read_from(self, input: [u8]) -> Bool {
     and avoids_failed_ports(input, @fabric)
 }
 
+pub fn Wiring.has_hosts(self) -> Bool {
+  not @fabric.hosts.is_empty() or not @unplugged_hosts.is_empty()
+}
+
 pub table Problem | message: Str {
   cut_short       | "the wiring is cut short, since it doesn't end with a line feed"
   not_utf8        | "the line isn't UTF-8"
@@ -91,6 +95,21 @@ pub fn parse(input: [u8]) -> Wiring {
     failed_cables: reader.failed_cables,
     unplugged_hosts: reader.unplugged_hosts,
   }
+}
+
+// Whether the text is a wiring that has hosts, with or without its last line feed.
+pub fn is_valid(text: [u8]) -> Bool {
+  parse(concat([text, "\n"])).has_hosts() catch _ { false }
+}
+
+// Returns false only if no valid wiring begins with these bytes.
+pub fn may_begin_with(start: [u8]) -> Bool {
+  last_line = (start.find_last('\n') else -1) + 1
+  _ = parse(start[..last_line]) catch _ { return false }
+
+  // This rules out most files that have no line feeds.
+  keyword = start[last_line..].cut('#').0.words().first() else return true
+  keyword.size <= byte_order_mark.size + "switch".size
 }
 
 fn Reader.read_line(edit self, line: [u8]) {

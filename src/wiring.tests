@@ -142,3 +142,9 @@ test "a wiring is refused just when it uses a port twice" (seed: Int) {
   expect is_valid and wiring.fabric.hosts == hosts
   expect wiring.fabric.channels == channels.sorted_by(channel => (channel.from, channel.port))
 }
+
+test "every start of a valid wiring may begin one" {
+  text = each("", "\u{feff}") + each("", " \t", "#é") + "\r\nswitch é#é\r\n" + sample
+  expect is_valid(text)
+  for size in 0..=text.size { expect may_begin_with(text.bytes[..size]) }
+}
