@@ -1,5 +1,5 @@
 #!/bin/sh
-# Takes detours on three damaged tori, and checks what they cost against the limits in NOTES.md.
+# Takes detours on tori and fat trees, and checks what they cost against the limits in NOTES.md.
 set -eu
 
 generate="$(dirname "$0")/../examples/generate.py"
@@ -27,3 +27,15 @@ STET_CORES=1 "$PROGRAM" wiring --lanes 8 --detour --out again 2> report
 cmp tables again
 "$PROGRAM" wiring --lanes 1 --detour --out tables 2> report
 grep -q '^lanes: 1 of 1 used' report
+
+check_core_hosts() {
+  python3 "$generate" fat-tree 36 "$1" > wiring
+  printf 'host io%s s%s:99\n' 0 1619 1 1600 2 1581 3 1562 >> wiring
+  moved=$(loads --lanes 1 --detour)
+  echo "fat-tree 36 $1 with hosts on its core: $moved in one lane"
+  [ "${moved% *}" -le "$2" ]
+}
+
+check_core_hosts 0 15000
+grep -q '^detours: none' report
+check_core_hosts 3 30000
