@@ -1,3 +1,4 @@
+import random
 import ./acceptance
 import ./planning
 import ./samples
@@ -42,6 +43,20 @@ test "so do a torus, and a switch with more exits than a byte can count" {
   (available, preference) = (each(1, 2, 4), each(Preference.all))
   expect check(samples.torus(10), available, preference) == available
   expect check(samples.bundle(300), available, preference) == 1
+}
+
+test "a whole fat tree with a few hosts on its core loses little in one lane" (seed: Int) {
+  var rng = random.new(seed)
+  half = rng.between(3, 5)
+  cores = List.filled_by(rng.between(2, 6), _ => Int(rng.below(half * half)))
+  fabric = samples.tall_tree(half, rng.between(1, half), cores, seed)
+  plan = planning.plan(fabric, 1)
+  moved = reroute(fabric, plan.columns, plan.load, 1)
+  expect moved.load.sum() == plan.load.sum()  // So no route is longer.
+
+  // The routes between the core's hosts may have to share a channel.
+  limit = (plan.load.max() else panic("it has cables")) + cores.size * cores.size
+  expect moved.load.all(load => load <= limit)
 }
 
 test "an empty lane gives its number to the next" {

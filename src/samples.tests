@@ -40,6 +40,26 @@ pub fn fat_tree(leaves: Size, spines: Size) -> Fabric {
   build(leaves + spines, List.filled_by(leaves * spines, i => i / spines), pairs)
 }
 
+// A fat tree of three tiers, like those of examples/generate.py, with `half` cables up from each
+// leaf. Each leaf has `per_leaf` hosts, and each of `cores` names a core switch to put one more on.
+// The switches are numbered in no order.
+pub fn tall_tree(half: Size, per_leaf: Size, cores: [Int], seed: Int) -> Fabric {
+  leaves = 2 * half * half
+  var rng = random.new(seed), ids = List.filled_by(2 * leaves + half * half, id => Int(id))
+  rng.shuffle(edit ids)
+
+  var pairs = List<(Int, Int)>()
+  for leaf in 0..leaves {
+    for up in 0..half {
+      pairs.push((ids[leaf], ids[leaves + leaf - leaf % half + up]))
+      pairs.push((ids[leaves + leaf], ids[2 * leaves + leaf % half * half + up]))
+    }
+  }
+
+  homes = List.filled_by(leaves * per_leaf, i => ids[i / per_leaf])
+  build(ids.size, homes + cores.map(core => ids[2 * leaves + core]), pairs)
+}
+
 // Two switches with many parallel cables, and enough hosts to use them all.
 pub fn bundle(cables: Size) -> Fabric {
   build(2, List.filled_by(cables + 1, i => Int(i > 0)), List.filled(cables, (0, 1)))

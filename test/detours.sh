@@ -10,23 +10,27 @@ loads() {
   grep '^routes: ' report | tr -d , | awk '{ print $6, $NF }'
 }
 
-check() {
+# The arguments are the side, and the most that a channel may carry in 1, 4 and 8 lanes.
+check_torus() {
   python3 "$generate" torus "$1" 3 3 > wiring
   shortest=$(loads --lanes 32)
-  moved=$(loads --lanes 8 --detour)
-  echo "torus $1: $shortest with enough lanes, and $moved in 8"
-  echo "$shortest $moved" | awk -v most="$2" '{ exit !(NF == 4 && $3 <= most && $4 <= 1.1 * $2) }'
+  one=$(loads --lanes 1 --detour)
+  grep -q '^lanes: 1 of 1 used' report
+  four=$(loads --lanes 4 --detour)
+  eight=$(loads --lanes 8 --detour)
+  echo "torus $1: $shortest with enough lanes, $one in 1, $four in 4 and $eight in 8"
+  [ "${one% *}" -le "$2" ]
+  [ "${four% *}" -le "$3" ]
+  echo "$shortest $eight" | awk -v most="$4" '{ exit !(NF == 4 && $3 <= most && $4 <= 1.1 * $2) }'
 }
 
-check 6 1800
-check 8 7000
-check 12 60000
+check_torus 6 1428 702 664
+check_torus 8 7862 2572 2182
+check_torus 12 56884 12709 10857
 
-# The largest gets the same tables on one core, and fits in one lane too.
+# The largest gets the same tables on one core.
 STET_CORES=1 "$PROGRAM" wiring --lanes 8 --detour --out again 2> report
 cmp tables again
-"$PROGRAM" wiring --lanes 1 --detour --out tables 2> report
-grep -q '^lanes: 1 of 1 used' report
 
 check_core_hosts() {
   python3 "$generate" fat-tree 36 "$1" > wiring
