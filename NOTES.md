@@ -23,7 +23,9 @@
 - Without `--detour`, a route is never made longer, or moved, to save a lane. So the routes and their lanes don't depend on `--lanes`, and a large value shows how many they need.
 - `--detour` changes no table if the lanes suffice. Otherwise any route may move, and the tables depend only on the wiring, the drained cables and `--lanes`. `--max-extra` never changes them.
 - Routes that were moved use at most 64 lanes, and leave no lane empty below one that's used.
-- With detours and 8 lanes, the busiest channel carries at most 1,800 on `torus 6 3 3`, 7,000 on `torus 8 3 3` and 60,000 on `torus 12 3 3`, and the average load rises by 10% at most. The last takes under ten seconds, in 8 lanes or in one.
+- With detours, the busiest channels of README.md's tori carry no more than its table says, and in 8 lanes the average load rises by 10% at most. The largest takes under ten seconds, in 8 lanes or in one.
+- With detours in one lane and four more hosts, on s1619, s1600, s1581 and s1562, the busiest channel carries at most 15,000 on `fat-tree 36 0` and 30,000 on `fat-tree 36 3`. Each takes under ten seconds.
+- An undamaged fat tree with hosts on its core gets no longer routes, even if they would balance it better.
 - On a plain ring with a host at each switch, in one lane, the worst detour is the least possible.
 - The line on detours counts ordered pairs of different hosts that working cables join, even two on one switch. It names the pair with the most extra cables. A tie goes to the sender that's listed first, and then to the receiver. It says "are longer" even of one route.
 - A run that `--max-extra` refuses reports the load and the cycles of the shortest routes, and has no line on detours.

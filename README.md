@@ -56,15 +56,19 @@ Each lane puts the switches in an order of its own, and takes only routes that g
 | | 4 | 702 | +0.5% | 1.1% | 6 | 4,762 | 0.1 s |
 | | 1 | 1,428 | +6.1% | 13% | 4 | 13,963 | 0.05 s |
 | `torus 8 3 3` | 15, no detours | 3,420 | 1,987.9 | | | 10,913 | 0.1 s |
-| | 8 | 2,182 | +0.4% | 1.0% | 8 | 6,107 | 0.2 s |
+| | 8 | 2,169 | +0.5% | 1.4% | 10 | 6,118 | 0.2 s |
 | | 4 | 2,572 | +1.7% | 4.6% | 12 | 10,053 | 0.2 s |
 | | 1 | 7,862 | +9.3% | 22% | 8 | 24,125 | 0.2 s |
 | `torus 12 3 3` | 30, no detours | 15,173 | 9,951.5 | | | 23,806 | 0.7 s |
 | | 8 | 10,857 | +0.5% | 1.9% | 16 | 12,636 | 2.6 s |
 | | 4 | 12,709 | +2.0% | 7.1% | 16 | 21,575 | 2.6 s |
 | | 1 | 56,884 | +12.3% | 31% | 18 | 91,496 | 1.7 s |
+| `fat-tree 36 0`, four hosts on its core | 2, no detours | 11,667 | 11,497.0 | | | 2,026 | 0.7 s |
+| | 1 | 11,667 | the same | none | 0 | 2,026 | 2.5 s |
+| `fat-tree 36 3`, the same hosts | 2, no detours | 20,861 | 11,141.0 | | | 2,551 | 0.7 s |
+| | 1 | 21,665 | +0.001% | 0.002% | 2 | 2,538 | 3.5 s |
 
-The busiest channel can carry less than with enough lanes, because rerouting spends longer on balancing. It aims at that load and not at the worst detour, so more lanes don't always make the worst one shorter. On one core, `torus 12 3 3` takes 5 s. On four, `torus 20 3 3`, with 8,000 switches, takes 80 s and 750 MB.
+The busiest channel can carry less than with enough lanes, because rerouting spends longer on balancing. It tries three kinds of order. It aims at that load and not at the worst detour, so more lanes don't always make the worst one shorter. On one core, `torus 12 3 3` takes 4 s. On four, `torus 20 3 3`, with 8,000 switches, takes 55 s and 1 GB, and `fat-tree 56 3` with hosts on its core takes as long in one lane.
 
 ## Draining a cable
 To get the traffic off a cable before it's pulled, name either of its ends with `--drain SWITCH:PORT`. Repeat the option for more cables. The routes keep off it in both directions, and a parallel cable stays in use:

@@ -6,22 +6,24 @@
 // is always a route that goes up to the root and then down.
 import ./descent { Descent, no_way }
 import ./fabric { Channel, Fabric, SwitchId }
-import ./tables { Lane }
+import ./tables { Column, Lane, no_channel }
 
 pub data Hierarchy {
   depths: List<Size>,       // each switch's position from 1, or 0 on an island with no hosts
   parents: List<SwitchId>,  // a neighbor that's earlier, or for a root, itself
 }
 
-// Which switch comes next, going by its cables to earlier ones. Either keeps the order from
-// spreading evenly around the root, which would draw all the long routes through there. The first
-// suits a fat tree, and the second a torus.
-pub type Preference = most_cables | largest_share
+// Which switch comes next. The first two go by its cables to earlier ones. That keeps the order
+// from spreading evenly around the root, which in a torus would draw all the long routes through
+// there. The last does spread evenly, from a root at the cluster's edge. In a fat tree that's a
+// leaf, so the whole core comes before the other pods, and stays open to the routes between them.
+pub type Preference = most_cables | largest_share | from_edge
 
 fn Preference.score(self, cables_up: Size, cables: Size) -> F64 {
   match self {
     :most_cables => F64(cables_up)
     :largest_share => F64(cables_up) / F64(cables)
+    :from_edge => 0.0
   }
 }
 
@@ -62,11 +64,45 @@ pub fn Hierarchy.goes_down(self, channel: Channel) -> Bool {
   @depths[channel.to] > @depths[channel.from]
 }
 
+// Whether none of a column's routes from these switches goes down and then up.
+pub fn Hierarchy.allows(self, fabric: Fabric, column: Column, sources: [SwitchId]) -> Bool {
+  next = column.next(fabric)
+  for source in sources {
+    var switch = source, has_gone_down = false
+    while next[switch] != no_channel {
+      channel = fabric.channels[next[switch]]
+      if has_gone_down and not @goes_down(channel) { return false }
+      (switch, has_gone_down) = (channel.to, @goes_down(channel))
+    }
+  }
+
+  true
+}
+
 // Returns ranks for the channels, which every route climbs unless it goes down and then up.
 pub fn Hierarchy.ranks(self, fabric: Fabric) -> List<Int> {
   fabric.channels.map(channel => {
     if @goes_down(channel) { @depths[channel.to] } else { -@depths[channel.from] }
   })
+}
+
+// Returns the median distance from a switch to the `sources` that it reaches. A leaf's is larger
+// than a core switch's, and a few failed cables don't change it.
+fn remoteness(fabric: Fabric, sources: [SwitchId], source: SwitchId) -> Int {
+  distances = Descent(fabric, source).distances()
+  reached = sources.map(other => distances[other]).filter(distance => distance != no_way).sorted()
+  reached[reached.size / 2]
+}
+
+// Returns the switches that have hosts, with the best root first.
+fn Preference.roots(self, fabric: Fabric) -> List<SwitchId> {
+  sources = fabric.sources()
+  ranked = sources.map(root => {
+    edge = if self is :from_edge { remoteness(fabric, sources, root) } else { 0 }
+    (-edge, -neighbors(fabric, root).size, root)
+  })
+
+  ranked.sorted().map(((_, _, root)) => root)
 }
 
 pub data Hierarchies {
@@ -75,21 +111,21 @@ pub data Hierarchies {
 }
 
 // Each root has hosts, and is as far as it can be from those of the lanes before, so that the lanes
-// forbid different routes. A tie goes to the one with the most cables.
+// forbid different routes. The preference breaks a tie.
 pub fn Hierarchies.new(fabric: Fabric, lane_count: Size, preference: Preference) -> Hierarchies {
   claim result.lanes.size == lane_count
 
   switches = fabric.switches.size
   var lanes = List<Hierarchy>(), nearest = List.filled(switches, Lane(0))
   var gaps = List.filled(switches, no_way)
+  roots = preference.roots(fabric)
   for lane in 0..lane_count {
     var hierarchy = Hierarchy {
       depths: List.filled(switches, Size(0)),
       parents: List.filled_by(switches, switch => SwitchId(switch)),
     }
 
-    roots = fabric.sources().sorted_by(root => (-Int(gaps[root]), -neighbors(fabric, root).size))
-    for root in roots {
+    for root in roots.sorted_by(root => -Int(gaps[root])) {
       if hierarchy.depths[root] > 0 { continue }
       hierarchy.add_island(fabric, root, preference)
       for switch, distance in Descent(fabric, root).distances() {

@@ -198,8 +198,20 @@ fn reroute_by(
   claim result.ranks.size <= available
 
   var router = Router(fabric, Hierarchies(fabric, min(available, most_lanes), preference), load)
+
+  // In a fat tree most columns fit this order as they are, and moving them could upset the balance.
+  sources = fabric.sources()
+  stays = columns.map(column => {
+    preference is :from_edge and router.hierarchies.lanes[0].allows(fabric, column, sources)
+  })
+
   for _ in 0..rounds {
     for id, edit column in columns {
+      if stays[id] {
+        column.lanes = []
+        continue
+      }
+
       router.add_load(column, -1)
       column = router.route(fabric.hosts[id].switch)
       router.add_load(column, 1)
@@ -211,8 +223,9 @@ fn reroute_by(
   Rerouted { columns, load: take router.load, ranks }
 }
 
-// Starts from routes that didn't fit and their load, and ignores their lanes. It tries each kind of
-// hierarchy, on a core of its own, and keeps the one whose busiest channel carries least.
+// Starts from shortest routes that didn't fit and their load, and ignores their lanes. It tries
+// each kind of hierarchy, on a core of its own, and keeps the one whose busiest channel carries
+// least.
 pub fn reroute(fabric: Fabric, columns: [Column], load: [Int], available: LaneCount) -> Rerouted {
   claim result.ranks.size <= available
 
@@ -221,6 +234,13 @@ pub fn reroute(fabric: Fabric, columns: [Column], load: [Int], available: LaneCo
     preference => reroute_by(fabric, columns, load, available, preference),
   )
 
-  best = attempts.find_min_by(attempt => attempt.load.max() else 0) else panic("there are two")
+  // An undamaged fat tree needs no longer routes, and doesn't get any for the sake of balance. In a
+  // damaged one, an attempt that avoids them can be several times as busy.
+  shortest = load.sum()
+  if attempts[Int(Preference.from_edge)].load.sum() == shortest {
+    attempts.retain(attempt => attempt.load.sum() == shortest)
+  }
+
+  best = attempts.find_min_by(attempt => attempt.load.max() else 0) else panic("one was kept")
   attempts.swap_remove(best)
 }

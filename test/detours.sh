@@ -25,21 +25,30 @@ check_torus() {
 }
 
 check_torus 6 1428 702 664
-check_torus 8 7862 2572 2182
+check_torus 8 7862 2572 2169
 check_torus 12 56884 12709 10857
 
 # The largest gets the same tables on one core.
 STET_CORES=1 "$PROGRAM" wiring --lanes 8 --detour --out again 2> report
 cmp tables again
 
+# The arguments are the ports, the percent of cables that have failed, the most that a channel may
+# carry, and any more options. Four hosts go on core switches: s1619, s1600 and so on, for 36 ports.
 check_core_hosts() {
-  python3 "$generate" fat-tree 36 "$1" > wiring
-  printf 'host io%s s%s:99\n' 0 1619 1 1600 2 1581 3 1562 >> wiring
-  moved=$(loads --lanes 1 --detour)
-  echo "fat-tree 36 $1 with hosts on its core: $moved in one lane"
-  [ "${moved% *}" -le "$2" ]
+  python3 "$generate" fat-tree "$1" "$2" > wiring
+  half=$(($1 / 2))
+  for i in 0 1 2 3; do echo "host io$i s$((5 * half * half - 1 - i * (half + 1))):99"; done >> wiring
+  moved=$(loads --lanes 1 --detour ${4-})
+  echo "fat-tree $1 $2 with hosts on its core: $moved in one lane ${4-}"
+  [ "${moved% *}" -le "$3" ]
 }
 
-check_core_hosts 0 15000
+check_core_hosts 36 0 15000
 grep -q '^detours: none' report
-check_core_hosts 3 30000
+check_core_hosts 36 3 30000
+check_core_hosts 8 0 131 --max-extra=0
+grep -q '^detours: none' report
+grep -q '^lanes: 1 of 1 used' report
+
+# Here there are also routes that are no longer, but their busiest channel carries 1,332.
+check_core_hosts 12 0 900 --drain=s28:12
