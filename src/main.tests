@@ -180,6 +180,15 @@ test "bad input exits with 2" with scenarios {
   })
 }
 
+test "a size that's out of range is told the true range" with scenarios {
+  with_tool(() => {
+    option = each("--buffer", "--flits")
+    expect run_command("ring {option} {each(4294967296, -1)}")
+      == bad_input("{option}: must be from 1 to 4294967295 (see --help)")
+    expect run_command("ring {option} 0") == bad_input("{option}: must be at least 1 (see --help)")
+  })
+}
+
 fn cut_short(line: Int) -> CommandResult {
   bad_input("line {line}: the wiring is cut short, since it doesn't end with a line feed")
 }
@@ -499,6 +508,17 @@ test "drains that would part two hosts exit with 2, and leave the old tables" wi
     expect run_command("ring --drain a:2 --drain c:3 {each("", "--detour", "--out old")}")
       == bad_input("--drain \"a:2\": the drains would leave no route between ann and bob")
     expect read_file("old") == "old tables"
+  })
+}
+
+const all_drained = "routes: every working cable between switches is drained"
+
+test "the report says so if every cable between switches is drained" with scenarios {
+  with_tool(() => {
+    input = "switch a\nswitch b\nhost ann a:1\nhost bob a:2\ncable a:3 b:3\ncable a:4 b:4 failed\n"
+    result = run_command("--drain b:3", input: input)
+    expect result.exit_code == 0 and result.stderr.lines()[2] == all_drained
+    expect result.stdout == "switch a\n  ann port 1 lane 0\n  bob port 2 lane 0\nswitch b\n"
   })
 }
 
