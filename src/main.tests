@@ -189,6 +189,16 @@ test "a size that's out of range is told the true range" with scenarios {
   })
 }
 
+test "any limit that a refused number is told of is itself accepted" with scenarios {
+  with_tool(() => {
+    option = each("--lanes", "--max-extra", "--packets", "--flits", "--buffer", "--seed")
+    refusal = run_command("--detour {option} {each(-1, 0, 257, 4294967296, Int.max_value())}")
+    for limit in refusal.stderr.words().filter_map(word => word.to_int()) {
+      expect run_command("--detour {option} {limit}") == bad_input("the wiring has no hosts")
+    }
+  })
+}
+
 fn cut_short(line: Int) -> CommandResult {
   bad_input("line {line}: the wiring is cut short, since it doesn't end with a line feed")
 }
@@ -519,6 +529,30 @@ test "the report says so if every cable between switches is drained" with scenar
     result = run_command("--drain b:3", input: input)
     expect result.exit_code == 0 and result.stderr.lines()[2] == all_drained
     expect result.stdout == "switch a\n  ann port 1 lane 0\n  bob port 2 lane 0\nswitch b\n"
+  })
+}
+
+test "the line on routes is true whichever cables have failed or are drained" with scenarios {
+  with_tool(() => {
+    var input = "switch a\nswitch b\nhost ann a:1\n", options = Text(each("", "--detour"))
+    var working = 0, left = 0
+    for port in 2..2 + each(0..=2) {
+      (works, is_drained) = (each(false, true), each(false, true))
+      input.add("cable a:{port} b:{port} {if works { "" } else { "failed" }}\n")
+      if is_drained { options.add(" --drain b:{port}") }
+      working += Int(works)
+      left += Int(works and not is_drained)
+    }
+
+    expected = if left > 0 {
+      "routes: the busiest channel carries 0, and the average is 0.0"
+    } else if working > 0 {
+      all_drained
+    } else {
+      "routes: no working cable joins two switches"
+    }
+
+    expect run_command(options, input: input).stderr.contains("\n{expected}\n")
   })
 }
 
