@@ -32,9 +32,9 @@
 - Without `--detour`, a shortage suggests it, on the line before the last.
 - A cluster that the damage has split gets tables for each part, a warning and exit code 0, with `--detour` too.
 - Drains that would part two hosts which working cables join exit with 2, and name such a pair and one of the drains between them. Switches with no working host may be cut off, and then get empty tables.
-- Any other drains give the tables that the wiring would get if those cables had failed. The report from the line on routes onward is the same too, so it says that no working cable joins two switches if all are drained.
+- Any other drains give the tables that the wiring would get if those cables had failed. The report from the line on routes onward is the same too. But if at least one cable is drained and none is left between switches, it says `routes: every working cable between switches is drained`.
 - A `--drain` is read like a port in the wiring, so `a:02` is `a:2`. A cable from a switch to itself can be drained, and counts. If a drain is refused, that's all that is printed.
-- `--packets` and `--flits` have no cap below 2^32. Too many packets run out of memory, and the old tables are kept.
+- `--packets`, `--flits` and `--buffer` have no cap below 2^32, and only `--packets` may be 0. Too many packets run out of memory, and the old tables are kept.
 - The same wiring and options always give the same tables and report, on any number of cores. `--seed` only changes the simulation.
 - Hosts on one switch share their route and lane to each destination. Switches are not destinations.
 - `--lanes` is at most 256, since a lane is stored in a byte.

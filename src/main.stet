@@ -82,6 +82,11 @@ spec fn is_what_was_read(fabric: Fabric) -> Bool {
 const program = "cluster-routes"
 
 type Cables = Int where it >= 0, "must be at least 0"
+
+// As a u32, a value that's out of range would be told that it may be 0.
+type Pieces = Int
+  where it != 0, "must be at least 1", 1 <= it <= 4294967295, "must be from 1 to 4294967295"
+
 type Drain = cli.AnyText  // A switch's name may begin with a dash.
 
 // Builds deadlock-free forwarding tables for a cluster's interconnect.
@@ -93,8 +98,8 @@ data Options {
   detour: Bool,          // if the lanes run out, move or lengthen routes until they fit
   max_extra: Cables?,    // with --detour, the most extra cables to accept on any route
   packets: u32 = 32,     // how many packets each host sends in the simulation
-  flits: Positive = 16,  // how many pieces each packet has
-  buffer: Positive = 2,  // how many pieces each lane's buffer holds
+  flits: Pieces = 16,    // how many pieces each packet has
+  buffer: Pieces = 2,    // how many pieces each lane's buffer holds
   seed: Int = 1,         // chooses where the packets go
   compare: Bool,         // also simulate the same routes in a single lane, to see if they freeze
 } where detour or max_extra is none, "--max-extra needs --detour"
@@ -134,8 +139,14 @@ fn Options.allows(self, measured: Detours) -> Bool {
 }
 
 // Shows the load of the shortest routes and their cycles.
-fn report_shortage(fabric: Fabric, plan: Plan, refused: Route, available: LaneCount) -> Shortage {
-  io.print_error(report.describe_load(plan.load))
+fn report_shortage(
+  whole: Fabric,
+  fabric: Fabric,
+  plan: Plan,
+  refused: Route,
+  available: LaneCount,
+) -> Shortage {
+  io.print_error(report.describe_load(whole, plan.load))
   cycles = shortage.find_cycles(fabric, plan.columns, refused, available)
   confirmed = refusal.confirm(fabric, plan.columns, refused, available, cycles)
     else panic("the shortage failed its final check")
@@ -154,7 +165,7 @@ fn draft_tables(whole: Fabric, fabric: Fabric, options: Options) -> Draft {
   plan = planning.plan(fabric, options.lanes)
   match plan.lanes {
     :suffice(ranks) => {
-      io.print_error(report.describe_load(plan.load))
+      io.print_error(report.describe_load(whole, plan.load))
       if options.detour {
         measured = detours.measure(fabric, plan.columns)
         if measured.worst.extra > 0 { panic("the planned routes are the shortest") }
@@ -167,16 +178,16 @@ fn draft_tables(whole: Fabric, fabric: Fabric, options: Options) -> Draft {
       moved = rerouting.reroute(fabric, plan.columns, plan.load, options.lanes)
       measured = detours.measure(fabric, moved.columns)
       if not options.allows(measured) {
-        _ = report_shortage(fabric, plan, refused, options.lanes)
+        _ = report_shortage(whole, fabric, plan, refused, options.lanes)
         fail Failure.too_few_lanes("the detours need --max-extra {measured.worst.extra}")
       }
 
-      io.print_error(report.describe_load(moved.load))
+      io.print_error(report.describe_load(whole, moved.load))
       io.print_error(report.describe_detours(fabric, measured))
       Draft { whole, fabric, columns: take moved.columns, ranks: take moved.ranks }
     }
     :fall_short(refused) => {
-      confirmed = report_shortage(fabric, plan, refused, options.lanes)
+      confirmed = report_shortage(whole, fabric, plan, refused, options.lanes)
       io.print_error("try --detour, which moves or lengthens routes until they fit")
       fail Failure.too_few_lanes(shortage.verdict(confirmed))
     }
@@ -194,7 +205,12 @@ fn Draft.accept(self) -> Accepted {
 fn Draft.simulate(self, options: Options) -> Text {
   receivers = traffic.uniform(@fabric, options.packets, options.seed)
   sent = receivers.sum(packets => packets.size)
-  settings = Settings { flits: options.flits, depth: options.buffer, lane_count: @ranks.size }
+  settings = Settings {
+    flits: Positive(options.flits),
+    depth: Positive(options.buffer),
+    lane_count: @ranks.size,
+  }
+
   outcome = simulation.run(@fabric, @columns, receivers, settings)
   if outcome.delivered != sent { panic("tables with no cycle can't freeze") }
 

@@ -33,8 +33,10 @@ pub fn describe_drained(wiring: Wiring, rest: Fabric) -> Text {
   "drained: {drained.with_noun("cable")}"
 }
 
-pub fn describe_load(load: [Int]) -> Text {
-  most = load.max() else return "routes: no working cable joins two switches"
+// `whole` has the drained cables too, and `load` doesn't.
+pub fn describe_load(whole: Fabric, load: [Int]) -> Text {
+  if whole.channels.is_empty() { return "routes: no working cable joins two switches" }
+  most = load.max() else return "routes: every working cable between switches is drained"
   mean = (F64(load.sum()) / F64(load.size)).to_fixed(1)
   "routes: the busiest channel carries {most.with_commas()}, and the average is {mean}"
 }
