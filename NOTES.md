@@ -1,7 +1,7 @@
 # Notes
 
 ## Open questions
-- **Should it be possible to drain the last cable between two hosts?** A drained cable still works, so rule 1 wants those hosts connected, and rule 11 forbids the only way. No tables can keep both. So that `--drain` is refused as a bad option, with `--detour` too, and the old tables stay. To split the cluster on purpose, mark the cable `failed`.
+None.
 
 ## Rules that must always hold
 1. If working cables join two hosts, accepted tables take a packet from one to the other.
@@ -12,7 +12,7 @@
 6. Every simulated packet reaches the host that it was sent to, once, whole and in order.
 7. A simulated packet keeps to the route and the lane that the tables give it, and never overfills a buffer.
 8. Accepted tables use no more lanes than I have.
-9. With `--detour` and no `--max-extra`, every valid wiring gets tables, in any number of lanes. Rules 1, 2, 3 and 8 hold for tables with detours too.
+9. With `--detour` and no `--max-extra`, every valid wiring gets tables, in any number of lanes, unless the drains would part two hosts. Rules 1, 2, 3 and 8 hold for tables with detours too.
 10. No accepted route is more than `--max-extra` cables longer than the shortest, and the report never understates a detour. The shortest is the shortest that avoids the drained cables.
 11. Accepted tables send no packet over a drained cable, in either direction, with or without `--detour`.
 12. A wiring that's cut anywhere inside a line gets no tables.
@@ -31,7 +31,7 @@
 - A run that `--max-extra` refuses reports the load and the cycles of the shortest routes, and has no line on detours.
 - Without `--detour`, a shortage suggests it, on the line before the last.
 - A cluster that the damage has split gets tables for each part, a warning and exit code 0, with `--detour` too.
-- Drains that would part two hosts which working cables join exit with 2, and name such a pair and one of the drains between them. Switches with no working host may be cut off, and then get empty tables.
+- Drains that would part two hosts which working cables join exit with 2, with `--detour` too, and name such a pair and one of the drains between them. Switches with no working host may be cut off, and then get empty tables.
 - Any other drains give the tables that the wiring would get if those cables had failed. The report from the line on routes onward is the same too. But if at least one cable is drained and none is left between switches, it says `routes: every working cable between switches is drained`.
 - A `--drain` is read like a port in the wiring, so `a:02` is `a:2`. A cable from a switch to itself can be drained, and counts. If a drain is refused, that's all that is printed.
 - `--packets`, `--flits` and `--buffer` have no cap below 2^32, and only `--packets` may be 0. Too many packets run out of memory, and the old tables are kept.

@@ -29,14 +29,16 @@ A *channel* is one direction of a cable between switches, and `a:3->e` is the on
 
 With more than one lane, a shortage means that the command found no way to fit the routes. It never moves a route that it has placed, so there may still be one.
 
+The balance isn't the best possible, and **one lost cable can double the busiest channel's load.** With 36 leaves of 18 hosts each and 18 spines, one failed or drained cable takes it from 630 to 1,260.
+
 For something larger, try a torus of 8 by 8 switches with 5% of its cables failed:
 
     $ python3 examples/generate.py torus 8 2 5 | tmp/main --compare --out tmp/tables
 
-It exits with 0 if the tables are accepted, 1 if the lanes don't suffice or the detours pass `--max-extra`, 2 for bad input or options, and 3 if the tables couldn't be written.
+It exits with 0 if the tables are accepted, 1 if the lanes don't suffice or the detours pass `--max-extra`, 2 for bad input or options, and 3 if the tables couldn't be written or another run is using `--out`.
 
 ## Detours
-With `--detour`, every valid wiring gets tables, even in one lane. If the shortest routes fit, the tables are the same as without it. Otherwise all the routes are chosen again, and the report says how many are longer, counting ordered pairs of hosts, and names the worst:
+With `--detour`, every valid wiring gets tables, even in one lane, unless its drains would part two hosts. If the shortest routes fit, the tables are the same as without it. Otherwise all the routes are chosen again, and the report says how many are longer, counting ordered pairs of hosts, and names the worst:
 
     $ tmp/main examples/ring.txt --lanes 1 --detour --out tmp/tables
     wiring: 5 switches, 5 hosts, 11 cables (1 failed)
