@@ -38,7 +38,7 @@ For something larger, try a torus of 8 by 8 switches with 5% of its cables faile
 It exits with 0 if the tables are accepted, 1 if the lanes don't suffice or the detours pass `--max-extra`, 2 for bad input or options, and 3 if the tables couldn't be written or another run is using `--out`.
 
 ## Detours
-With `--detour`, every valid wiring gets tables, even in one lane, unless its drains would part two hosts. If the shortest routes fit, the tables are the same as without it. Otherwise all the routes are chosen again, and the report says how many are longer, counting ordered pairs of hosts, and names the worst:
+With `--detour`, every valid wiring gets tables, even in one lane, unless its drains would part two hosts. If the shortest routes fit, the tables are the same as without it. Otherwise any route may be chosen again, and the report says how many are longer, counting ordered pairs of hosts, and names the worst:
 
     $ tmp/main examples/ring.txt --lanes 1 --detour --out tmp/tables
     wiring: 5 switches, 5 hosts, 11 cables (1 failed)
