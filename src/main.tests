@@ -1,7 +1,7 @@
 // Runs the real main on a simulated machine. The tests of its main job are here, and those of bad
 // input, `--detour`, `--drain` and `--out` each have a file in command/.
 import server/scenarios { CommandResult, read_file, run_command }
-import ./command/wirings { ring, split }
+import ./command/wirings { ring, ring_tables, split }
 
 pub fn with_tool(scene: fn()) {
   scenarios.run(
@@ -25,6 +25,43 @@ test "hosts that the damage has cut off are named" with scenarios {
       "warning: no working cable to di",
       "warning: cut off from the largest group of hosts: cy",
     ]
+  })
+}
+
+test "a split cluster gets tables, with lanes only where there are hosts" with scenarios {
+  with_tool(() => {
+    input = """
+      switch a
+      switch b
+      switch c
+      switch spare
+      host ann a:1
+      host bob b:1
+      host cy c:1
+      host di b:2 failed
+      cable a:3 b:4
+      cable b:3 c:3 failed
+      cable c:2 spare:7
+
+      """
+
+    stdout = """
+      switch a
+        ann port 1 lane 0
+        bob port 3 lane 0
+      switch b
+        ann port 4 lane 0
+        bob port 1 lane 0
+      switch c
+        cy port 1 lane 0
+      switch spare
+        cy port 7
+
+      """
+
+    result = run_command("", input: input)
+    expect result.exit_code == 0 and result.stdout == stdout
+    expect result.stderr.contains("warning: cut off from the largest group of hosts: cy")
   })
 }
 
@@ -55,7 +92,7 @@ test "too few lanes exit with 1, show a cycle, and leave the old tables" with sc
 test "the ring's packets all arrive, where without lanes they'd freeze" with scenarios {
   with_tool(() => {
     result = run_command("ring --compare")
-    expect result.exit_code == 0
+    expect result.exit_code == 0 and result.stdout == ring_tables
     expect result.stderr.lines()[2..] == [
       "lanes: 2 of 8 used, with no cycle in any",
       "simulation: 160 of 160 packets arrived in 1,067 ticks, taking 30.4 on average",

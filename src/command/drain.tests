@@ -1,7 +1,7 @@
 // The command with `--drain`.
 import server/scenarios { CommandResult, read_file, run_command }
 import ../main { bad_input, with_tool }
-import ./wirings { bundle, ring, ring_tables, split_tables }
+import ./wirings { bundle, pair, pair_tables, ring, ring_tables, split_tables }
 
 const all_drained = "routes: every working cable between switches is drained"
 
@@ -26,6 +26,15 @@ test "a drained cable counts once, and the one beside it takes its routes" with 
       "drained: 2 cables",
       "routes: the busiest channel carries 2, and the average is 2.0",
     ]
+  })
+}
+
+test "a cable from a switch to itself can be drained, and counts" with scenarios {
+  with_tool(() => {
+    input = pair.replace("left:4 right:4 failed", "left:7 left:8")
+    result = run_command("--drain left:08", input: input)
+    expect result.exit_code == 0 and result.stdout == pair_tables
+    expect result.stderr.contains("\ndrained: 1 cable\n")
   })
 }
 
@@ -172,6 +181,13 @@ test "drains that would part two hosts exit with 2, and leave the old tables" wi
     expect run_command("ring --drain a:2 --drain c:3 {each("", "--detour", "--out old")}")
       == bad_input("--drain \"a:2\": the drains would leave no route between ann and bob")
     expect read_file("old") == "old tables"
+  })
+}
+
+test "a failed cable is no way around a drained one" with scenarios {
+  with_tool(() => {
+    expect run_command("--detour --drain right:3", input: pair)
+      == bad_input("--drain \"right:3\": the drains would leave no route between ann and bob")
   })
 }
 

@@ -1,10 +1,30 @@
 // Which wirings and options the command takes, and how it refuses the rest.
 import server/scenarios { CommandResult, read_file, run_command, write_file }
 import ../main { bad_input, with_tool }
-import ./wirings { ring }
+import ./wirings { pair, ring }
 
 fn cut_short(line: Int) -> CommandResult {
   bad_input("line {line}: the wiring is cut short, since it doesn't end with a line feed")
+}
+
+test "a wiring may have a byte-order mark, CR LF, any spacing and any port" with scenarios {
+  with_tool(() => {
+    switches = "\u{feff}switch a\r\nswitch b # the far one\r\n\r\n"
+    write_file("w", "{switches}\thost zoë  a:01\r\nhost bob b:0\r\ncable a:4294967295 b:002\r\n")
+    stdout = """
+      switch a
+        zoë port 1 lane 0
+        bob port 4294967295 lane 0
+      switch b
+        zoë port 2 lane 0
+        bob port 0 lane 0
+
+      """
+
+    result = run_command("w --packets 0")
+    expect result.exit_code == 0 and result.stdout == stdout
+    expect result.stderr.ends_with("simulation: no packets to send\n")
+  })
 }
 
 test "bad input exits with 2" with scenarios {
@@ -15,6 +35,10 @@ test "bad input exits with 2" with scenarios {
     expect run_command("", input: "") == bad_input("the wiring has no hosts")
     expect run_command("", input: "switch a\nhost h b:1\n")
       == bad_input("line 2: no earlier line declares that switch")
+    expect run_command("", input: "switch a\nswitch b\ncable a:1 b:1\n")
+      == bad_input("the wiring has no hosts")
+    expect run_command("", input: pair + "host cy right:4\n")
+      == bad_input("line 7: that port already has a cable in it")
   })
 }
 

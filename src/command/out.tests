@@ -5,7 +5,7 @@ import server/scenarios {
   CommandResult, check_all_or_nothing, main_host, read_file, run_command, start_command, write_file,
 }
 import ../main { bad_input, with_tool }
-import ./wirings { ring, ring_tables, split, split_tables }
+import ./wirings { pair, ring, ring_tables, split, split_tables }
 
 fn write_failed(message: Str) -> CommandResult {
   CommandResult { exit_code: 3, stderr: "cluster-routes: couldn't write the tables: {message}\n" }
@@ -46,6 +46,14 @@ test "the tables are printed, or saved" with scenarios {
     expect run_command("split --out old").stdout == ""
     expect read_file("old") == split_tables
     expect run_command("split --out missing/tables").exit_code == 3
+  })
+}
+
+test "tables that can't be written exit with 3, and aren't printed instead" with scenarios {
+  with_tool(() => {
+    result = run_command("--out missing/tables", input: pair)
+    expect result.exit_code == 3 and result.stdout == ""
+    expect result.stderr.contains("couldn't write the tables")
   })
 }
 

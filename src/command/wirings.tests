@@ -61,6 +61,26 @@ pub const split_tables = """
 
   """
 
+pub const pair = """
+  switch left
+  switch right
+  host ann left:1
+  host bob right:1
+  cable left:3 right:3
+  cable left:4 right:4 failed
+
+  """
+
+pub const pair_tables = """
+  switch left
+    ann port 1 lane 0
+    bob port 3 lane 0
+  switch right
+    ann port 3 lane 0
+    bob port 1 lane 0
+
+  """
+
 pub const bundle = """
   switch left
   switch right
