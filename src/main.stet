@@ -11,6 +11,7 @@ import ./draining
 import ./fabric { Fabric }
 import ./format
 import ./lanes { LaneCount, Route }
+import ./options { Options }
 import ./output { Output }
 import ./planning { Plan }
 import ./printing
@@ -81,35 +82,6 @@ spec fn is_what_was_read(fabric: Fabric) -> Bool {
 
 const program = "cluster-routes"
 
-type Cables = Int where it >= 0, "must be at least 0"
-
-// As a u32, a value that's out of range would be told that it may be 0.
-type Pieces = Int
-  where it != 0, "must be at least 1", 1 <= it <= 4294967295, "must be from 1 to 4294967295"
-
-type Drain = cli.AnyText  // A switch's name may begin with a dash.
-
-// Builds deadlock-free forwarding tables for a cluster's interconnect.
-data Options {
-  wiring: cli.File?,     // the switches, hosts and cables (standard input if it's left out)
-  out: cli.File?,        // where to write the tables, in place of standard output
-  lanes: LaneCount = 8,  // how many virtual lanes each cable has
-  drain: List<Drain>,    // keep routes off the cable from this port to another switch
-  detour: Bool,          // if the lanes run out, move or lengthen routes until they fit
-  max_extra: Cables?,    // with --detour, the most extra cables to accept on any route
-  packets: u32 = 32,     // how many packets each host sends in the simulation
-  flits: Pieces = 16,    // how many pieces each packet has
-  buffer: Pieces = 2,    // how many pieces each lane's buffer holds
-  seed: Int = 1,         // chooses where the packets go
-  compare: Bool,         // also simulate the same routes in a single lane, to see if they freeze
-} where detour or max_extra is none, "--max-extra needs --detour"
-
-Options is cli.Cli {
-  wiring as "WIRING", out as "-o --out FILE", drain as "--drain SWITCH:PORT"
-}
-
-fn Options.drains(self) -> List<Text> { @drain.map(value => value.text()) }
-
 // The ways that a run can fail, apart from its output. Each one holds the message for the user.
 type Failure = bad_input(Text) | too_few_lanes(Text)
 
@@ -131,11 +103,6 @@ type Draft {
   fabric: read Fabric,
   columns: List<Column>,
   ranks: List<List<Int>>,
-}
-
-fn Options.allows(self, measured: Detours) -> Bool {
-  most = @max_extra else return true
-  measured.worst.extra <= most
 }
 
 // Shows the load of the shortest routes and their cycles.
@@ -177,7 +144,7 @@ fn draft_tables(whole: Fabric, fabric: Fabric, options: Options) -> Draft {
     :fall_short(refused) if options.detour => {
       moved = rerouting.reroute(fabric, plan.columns, plan.load, options.lanes)
       measured = detours.measure(fabric, moved.columns)
-      if not options.allows(measured) {
+      if not options.allows_extra(measured.worst.extra) {
         _ = report_shortage(whole, fabric, plan, refused, options.lanes)
         fail Failure.too_few_lanes("the detours need --max-extra {measured.worst.extra}")
       }
