@@ -6,7 +6,7 @@
 part proofs/acceptance
 
 import parallel
-import ./fabric { Channel, ChannelId, Fabric, SwitchId }
+import ./fabric { Channel, ChannelId, Fabric, Fabrics, SwitchId }
 import ./promises {
   arrives, connects_reachable_pairs, delivers, forwards, has_no_cycle, is_cycle, is_path,
   place_after, stays_within, switch_after, turns, waits_for,
@@ -14,41 +14,40 @@ import ./promises {
 import ./tables { Column, Lane, no_channel }
 
 pub type Accepted {
-  pub readonly whole: read Fabric,  // with the drained cables too
-  pub readonly fabric: read Fabric,
+  pub readonly fabrics: read Fabrics,
   pub readonly columns: [Column],
   pub readonly lane_count: Size,
 }
   // The tables connect every pair of hosts that working cables join, right to the host's port.
-  claim connects_reachable_pairs(@whole.channels, @fabric, @columns)
+  claim connects_reachable_pairs(@fabrics.working.channels, @fabrics.in_use.value, @columns)
   // No buffers can wait on each other in a circle.
-  claim has_no_cycle(@fabric, @columns)
+  claim has_no_cycle(@fabrics.in_use.value, @columns)
   // Every route is in a lane that exists.
-  claim stays_within(@fabric, @columns, @lane_count)
+  claim stays_within(@fabrics.in_use.value, @columns, @lane_count)
 
 // `ranks` has a list for each lane, with a rank for each channel.
-pub fn accept(whole: Fabric, fabric: Fabric, columns: [Column], ranks: [List<Int>]) -> Accepted? {
+pub fn accept(fabrics: Fabrics, columns: [Column], ranks: [List<Int>]) -> Accepted? {
   claim if result is some(accepted) {
-    accepted.whole == whole
-      and accepted.fabric == fabric
+    accepted.fabrics == fabrics
       and accepted.columns == columns
       and accepted.lane_count == ranks.size
   }
 
-  island = whole.islands()
-  sources = fabric.sources()
-  if columns.size != fabric.hosts.size { return none }
-  if not whole.channels.all(channel => island[channel.from] == island[channel.to]) { return none }
+  (working, in_use) = (fabrics.working.value, fabrics.in_use.value)
+  island = working.islands()
+  sources = in_use.sources()
+  if columns.size != in_use.hosts.size { return none }
+  if not working.channels.all(channel => island[channel.from] == island[channel.to]) { return none }
 
   is_sound = parallel.filled_by(columns.size, id => {
-    check_column(fabric, columns[id], fabric.hosts[id].switch, sources, island, ranks)
+    check_column(in_use, columns[id], in_use.hosts[id].switch, sources, island, ranks)
   })
 
   if is_sound.has(false) { return none }
 
-  proof sound_routes_connect(whole.channels, fabric, columns, island, ranks)
-  proof sound_routes_have_no_cycle(fabric, columns, island, ranks)
-  Accepted { whole, fabric, columns, lane_count: ranks.size }
+  proof sound_routes_connect(working.channels, in_use, columns, island, ranks)
+  proof sound_routes_have_no_cycle(in_use, columns, island, ranks)
+  Accepted { fabrics, columns, lane_count: ranks.size }
 }
 
 fn check_column(

@@ -1,7 +1,7 @@
 import ./samples { Plan, plan_for }
 
 fn is_accepted(draft: Plan) -> Bool {
-  accept(draft.fabric, draft.fabric, draft.columns, draft.ranks) is not none
+  accept(Fabrics.undrained(Frozen.of(draft.fabric)), draft.columns, draft.ranks) is not none
 }
 
 // The claims would hold of a check that refused everything.
@@ -15,11 +15,13 @@ test "so are those of larger clusters" {
 }
 
 test "tables have to connect hosts that only a drained cable joins" {
-  whole = samples.build(3, [0, 1, 2], [(0, 1), (1, 2), (2, 0)])
-  line = plan_for(samples.build(3, [0, 1, 2], [(0, 1), (1, 2)]))
-  split = plan_for(samples.build(3, [0, 1, 2], [(0, 1)]))
-  expect accept(whole, line.fabric, line.columns, line.ranks) is not none
-  expect is_accepted(split) and accept(whole, split.fabric, split.columns, split.ranks) is none
+  triangle = [(0, 1), (1, 2), (2, 0)]
+  (drained_cables, is_connected) = each((1, true), (2, false))
+  draft = plan_for(samples.build(3, [0, 1, 2], triangle[..3 - drained_cables]))
+  working = Frozen.of(samples.build(3, [0, 1, 2], triangle))
+  fabrics = Fabrics { working, in_use: Frozen.of(draft.fabric), drained_cables }
+  expect is_accepted(draft)
+  expect (accept(fabrics, draft.columns, draft.ranks) is not none) == is_connected
 }
 
 type Flaw =

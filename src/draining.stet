@@ -1,8 +1,8 @@
-// Takes the cables that `--drain` names out of the fabric, so nothing that follows can use one.
+// Takes the cables that `--drain` names out of use.
 part proofs/draining
 
 import ./descent { Descent }
-import ./fabric { Cable, End, Fabric, SwitchId }
+import ./fabric { Cable, End, Fabric, Fabrics, SwitchId }
 import ./format {
   avoids_drained_ports, avoids_failed_ports, describes_cable, has_all_but_drained, is_in_use,
   lines_of, names_end, undrained,
@@ -23,23 +23,32 @@ pub fn BadDrain.message(self) -> Text {
   "--drain \"{@value}\": {reason}"
 }
 
-pub spec fn is_rest(cluster: Wiring, values: [Text], rest: Fabric) -> Bool {
-  rest.switches == cluster.fabric.switches
-    and rest.hosts == cluster.fabric.hosts
-    and rest.is_joined_by(undrained(values, rest.switches, cluster.cables))
+pub spec fn has_undrained_cables(cluster: Wiring, values: [Text], in_use: Fabric) -> Bool {
+  in_use.switches == cluster.working.switches
+    and in_use.hosts == cluster.working.hosts
+    and in_use.is_joined_by(undrained(values, in_use.switches, cluster.cables))
 }
 
-// Returns the fabric without the cables that have one of these values, a SWITCH:PORT, at an end.
-// They still work, so hosts that they join have to stay connected.
-pub fn drain(cluster: Wiring, values: [Text]) -> Fabric {
-  claim if succeeds { is_rest(cluster, values, result) }
+// Drains the cables that have one of these values, a SWITCH:PORT, at an end. They still work, so
+// hosts that they join have to stay connected.
+pub fn drain(cluster: Wiring, values: [Text]) -> Fabrics {
+  claim if succeeds {
+    result.working == cluster.working and has_undrained_cables(cluster, values, result.in_use.value)
+  }
+
+  working = cluster.working
+  if values.is_empty() { return Fabrics.undrained(working) }
 
   ends = find_ends(cluster, values)
   named = Set.of(ends)
   kept = cluster.cables.filter(cable => not named.has(cable.a) and not named.has(cable.b))
-  rest = Fabric(cluster.fabric.switches, cluster.fabric.hosts, kept)
-  gap = find_gap(cluster.fabric, rest) else return rest
+  fabrics = Fabrics {
+    working,
+    in_use: Frozen.of(Fabric(working.switches, working.hosts, kept)),
+    drained_cables: cluster.cables.size - kept.size,
+  }
 
+  gap = find_gap(fabrics) else return fabrics
   cable = cluster.cables.first_where(cable => gap.start == cable.a or gap.start == cable.b)
     else panic("a channel has a cable")
   at = ends.find(cable.a) else ends.find(cable.b) else panic("only a drain leaves a gap")
@@ -50,11 +59,11 @@ pub fn drain(cluster: Wiring, values: [Text]) -> Fabric {
 fn find_ends(cluster: Wiring, values: [Text]) -> List<End> {
   claim if succeeds {
     result.size == values.size
-      and every i, value in values { names_end(value.bytes, cluster.fabric.switches, result[i]) }
+      and every i, value in values { names_end(value.bytes, cluster.working.switches, result[i]) }
   }
 
   var switch_ids = Map<Text, SwitchId>(), cabled = Set<End>()
-  for id, name in cluster.fabric.switches { switch_ids[name] = SwitchId(id) }
+  for id, name in cluster.working.switches { switch_ids[name] = SwitchId(id) }
   for cable in cluster.cables + cluster.failed_cables { cabled.extend([cable.a, cable.b]) }
 
   values.map(value => {
@@ -69,17 +78,18 @@ fn find_ends(cluster: Wiring, values: [Text]) -> List<End> {
 // Two hosts that have been parted, and the start of a missing channel on a path between them.
 type Gap { sender: Text, receiver: Text, start: End }
 
-fn find_gap(whole: Fabric, rest: Fabric) -> Gap? {
-  island = rest.islands()
-  for group in whole.host_groups() {
-    sender = whole.hosts[group[0]]
+fn find_gap(fabrics: Fabrics) -> Gap? {
+  working = fabrics.working.value
+  island = fabrics.in_use.islands()
+  for group in working.host_groups() {
+    sender = working.hosts[group[0]]
     near = island[sender.switch]
-    id = group.first_where(id => island[whole.hosts[id].switch] != near) else continue
-    receiver = whole.hosts[id]
+    id = group.first_where(id => island[working.hosts[id].switch] != near) else continue
+    receiver = working.hosts[id]
 
     // Other ways off the sender's island may be dead ends, which are harmless to drain.
-    distances = Descent(whole, receiver.switch).distances()
-    ways_off = whole.channels.filter(way => island[way.from] == near and island[way.to] != near)
+    distances = Descent(working, receiver.switch).distances()
+    ways_off = working.channels.filter(way => island[way.from] == near and island[way.to] != near)
     best = ways_off.min_by(way => distances[way.to]) else panic("the hosts were joined")
     start = End { switch: best.from, port: best.port }
     return Gap { sender: sender.name, receiver: receiver.name, start }

@@ -17,13 +17,13 @@ const sample = """
 
   """
 
-fn drained(values: List<Text>) -> Fabric { drain(wiring.parse(sample), values) }
+fn drained(values: List<Text>) -> Fabric { drain(wiring.parse(sample), values).in_use.value }
 
 // The sample as it would be if these cables had failed.
 fn without(cables: List<Text>) -> Fabric {
   var text = Text(sample)
   for cable in cables { text = text.replace("cable {cable}", "cable {cable} failed") }
-  wiring.parse(text).fabric
+  wiring.parse(text).working.value
 }
 
 test "either end drains both directions of a cable, and not the one beside it" {
@@ -73,7 +73,7 @@ test "a switch with no working host may be cut off" {
 test "a cluster that's already split may be drained, but not split further" {
   apart = "switch x\nswitch y\nhost xi x:1\nhost yo y:1\ncable x:2 y:2\ncable x:3 y:3\n"
   cluster = wiring.parse(sample + apart)
-  expect drain(cluster, ["a:2", "x:2"]).host_groups() == [[0, 1, 2], [3, 4]]
+  expect drain(cluster, ["a:2", "x:2"]).in_use.host_groups() == [[0, 1, 2], [3, 4]]
   expect drain(cluster, ["a:2", "x:2", "x:3"]) fails BadDrain {
     value: "x:2",
     problem: :parts_hosts("xi", "yo"),

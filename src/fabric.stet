@@ -1,5 +1,5 @@
-// The part of a cluster's interconnect that still works. Failed cables are left out when it's
-// built, so nothing that follows can use one.
+// A cluster's switches and hosts, and some of the cables between them. No Fabric has a failed
+// cable, and the one that gets routed has no drained cable either, so no route can use one.
 
 pub type Port = u32
 
@@ -23,6 +23,17 @@ pub type Fabric {
   claim @far_ends == @channels.map(channel => channel.to)
   // A port holds one cable, so there's no doubt where a packet that's sent by it goes.
   claim has_one_cable_per_port(@hosts, @channels)
+
+// A cluster with and without its drained cables. They share one Fabric if there are no drains.
+pub data Fabrics {
+  working: Frozen<Fabric>,  // has the drained cables, and so says which hosts must be connected
+  in_use: Frozen<Fabric>,   // lacks them, and is what the tables are for
+  drained_cables: Size,
+}
+
+pub fn Fabrics.undrained(working: Frozen<Fabric>) -> Fabrics {
+  Fabrics { working, in_use: working, drained_cables: 0 }
+}
 
 pub data End { switch: SwitchId, port: Port }
 pub data Cable { a: End, b: End }

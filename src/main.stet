@@ -8,7 +8,7 @@ import system
 import ./acceptance { Accepted }
 import ./detours { Detours }
 import ./draining
-import ./fabric { Fabric }
+import ./fabric { Fabric, Fabrics }
 import ./format
 import ./lanes { LaneCount, Route }
 import ./options { Options }
@@ -54,10 +54,10 @@ spec fn may_be_written(fabric: Fabric, columns: [Column]) -> Bool {
 // A pair is reachable if working cables join it, even drained ones.
 spec fn connects_all_that_works(fabric: Fabric, columns: [Column]) -> Bool {
   any io.Reader.read_all(_) returned input {
-    any whole: Fabric {
-      format.has_all_that_works(input, whole)
-        and whole.switches == fabric.switches
-        and promises.connects_reachable_pairs(whole.channels, fabric, columns)
+    any working: Fabric {
+      format.has_all_that_works(input, working)
+        and working.switches == fabric.switches
+        and promises.connects_reachable_pairs(working.channels, fabric, columns)
     }
   }
 }
@@ -98,22 +98,12 @@ fn read_wiring(path: Path?) -> Wiring {
 }
 
 // Tables that haven't been through the final check yet.
-type Draft {
-  whole: read Fabric,
-  fabric: read Fabric,
-  columns: List<Column>,
-  ranks: List<List<Int>>,
-}
+type Draft { fabrics: read Fabrics, columns: List<Column>, ranks: List<List<Int>> }
 
 // Shows the load of the shortest routes and their cycles.
-fn report_shortage(
-  whole: Fabric,
-  fabric: Fabric,
-  plan: Plan,
-  refused: Route,
-  available: LaneCount,
-) -> Shortage {
-  io.print_error(report.describe_load(whole, plan.load))
+fn report_shortage(fabrics: Fabrics, plan: Plan, refused: Route, available: LaneCount) -> Shortage {
+  fabric = fabrics.in_use.value
+  io.print_error(report.describe_load(plan.load, fabrics.drained_cables))
   cycles = shortage.find_cycles(fabric, plan.columns, refused, available)
   confirmed = refusal.confirm(fabric, plan.columns, refused, available, cycles)
     else panic("the shortage failed its final check")
@@ -121,40 +111,42 @@ fn report_shortage(
   confirmed
 }
 
-// `whole` has all the working cables, and `fabric` has those that aren't drained.
-fn draft_tables(whole: Fabric, fabric: Fabric, options: Options) -> Draft {
+fn draft_tables(fabrics: Fabrics, options: Options) -> Draft {
   claim if succeeds {
-    result.whole == whole and result.fabric == fabric and result.ranks.size <= options.lanes
+    result.fabrics == fabrics and result.ranks.size <= options.lanes
   }
 
-  claim if succeeds { keeps_detours_in_check(fabric, result.columns, options) }
+  claim if succeeds {
+    keeps_detours_in_check(fabrics.in_use.value, result.columns, options)
+  }
 
+  fabric = fabrics.in_use.value
   plan = planning.plan(fabric, options.lanes)
   match plan.lanes {
     :suffice(ranks) => {
-      io.print_error(report.describe_load(whole, plan.load))
+      io.print_error(report.describe_load(plan.load, fabrics.drained_cables))
       if options.detour {
         measured = detours.measure(fabric, plan.columns)
         if measured.worst.extra > 0 { panic("the planned routes are the shortest") }
         io.print_error(report.describe_detours(fabric, measured))
       }
 
-      Draft { whole, fabric, columns: take plan.columns, ranks }
+      Draft { fabrics, columns: take plan.columns, ranks }
     }
     :fall_short(refused) if options.detour => {
       moved = rerouting.reroute(fabric, plan.columns, plan.load, options.lanes)
       measured = detours.measure(fabric, moved.columns)
       if not options.allows_extra(measured.worst.extra) {
-        _ = report_shortage(whole, fabric, plan, refused, options.lanes)
+        _ = report_shortage(fabrics, plan, refused, options.lanes)
         fail Failure.too_few_lanes("the detours need --max-extra {measured.worst.extra}")
       }
 
-      io.print_error(report.describe_load(whole, moved.load))
+      io.print_error(report.describe_load(moved.load, fabrics.drained_cables))
       io.print_error(report.describe_detours(fabric, measured))
-      Draft { whole, fabric, columns: take moved.columns, ranks: take moved.ranks }
+      Draft { fabrics, columns: take moved.columns, ranks: take moved.ranks }
     }
     :fall_short(refused) => {
-      confirmed = report_shortage(whole, fabric, plan, refused, options.lanes)
+      confirmed = report_shortage(fabrics, plan, refused, options.lanes)
       io.print_error("try --detour, which moves or lengthens routes until they fit")
       fail Failure.too_few_lanes(shortage.verdict(confirmed))
     }
@@ -162,15 +154,15 @@ fn draft_tables(whole: Fabric, fabric: Fabric, options: Options) -> Draft {
 }
 
 fn Draft.accept(self) -> Accepted {
-  claim result.whole == @whole and result.fabric == @fabric and result.lane_count == @ranks.size
+  claim result.fabrics == @fabrics and result.lane_count == @ranks.size
 
-  acceptance.accept(@whole, @fabric, @columns, @ranks)
-    else panic("the tables failed their final check")
+  acceptance.accept(@fabrics, @columns, @ranks) else panic("the tables failed their final check")
 }
 
 // Returns the rest of the report, which is only true once the tables have been accepted too.
 fn Draft.simulate(self, options: Options) -> Text {
-  receivers = traffic.uniform(@fabric, options.packets, options.seed)
+  fabric = @fabrics.in_use.value
+  receivers = traffic.uniform(fabric, options.packets, options.seed)
   sent = receivers.sum(packets => packets.size)
   settings = Settings {
     flits: Positive(options.flits),
@@ -178,14 +170,14 @@ fn Draft.simulate(self, options: Options) -> Text {
     lane_count: @ranks.size,
   }
 
-  outcome = simulation.run(@fabric, @columns, receivers, settings)
+  outcome = simulation.run(fabric, @columns, receivers, settings)
   if outcome.delivered != sent { panic("tables with no cycle can't freeze") }
 
   var text = "lanes: {@ranks.size} of {options.lanes} used, with no cycle in any\n"
-  text.add("simulation: {report.describe_outcome(@fabric, sent, outcome)}")
+  text.add("simulation: {report.describe_outcome(fabric, sent, outcome)}")
   if options.compare {
-    unsafe = simulation.run(@fabric, @columns, receivers, Settings { ..settings, lane_count: none })
-    text.add("\nwithout lanes: {report.describe_outcome(@fabric, sent, unsafe)}")
+    unsafe = simulation.run(fabric, @columns, receivers, Settings { ..settings, lane_count: none })
+    text.add("\nwithout lanes: {report.describe_outcome(fabric, sent, unsafe)}")
   }
 
   text
@@ -204,7 +196,7 @@ fn is_link(path: Path) -> Bool {
 
 // A failure is returned, so that it doesn't cancel the simulation and cut the report short.
 fn write_and_sync(accepted: Accepted, edit file: file_changes.Writer) -> io.Error? {
-  printing.save(accepted.fabric, accepted.columns, edit file) catch e { return e }
+  printing.save(accepted.fabrics.in_use.value, accepted.columns, edit file) catch e { return e }
   file.sync() catch e { return e }
   none
 }
@@ -248,7 +240,7 @@ fn simulate_and_print(draft: Draft, options: Options, out: Output?) {
   accepted = draft.accept()
   io.print_error(draft.simulate(options))
   io.save_or_print(out?.path, add => {
-    printing.write(accepted.fabric, accepted.columns, add)
+    printing.write(accepted.fabrics.in_use.value, accepted.columns, add)
     if out is some(target) { target.confirm() }
   })
 }
@@ -259,18 +251,18 @@ fn run(options: Options) {
   cluster = read_wiring(options.wiring?.path())
   if out is some(target) { target.refuse_wiring(options.wiring?.path()) }
 
-  rest: Fabric? = if options.drain.is_empty() {
-    none
-  } else {
-    draining.drain(cluster, options.drains()) catch e { fail Failure.bad_input(e.message()) }
+  fabrics = draining.drain(cluster, options.drains()) catch e {
+    fail Failure.bad_input(e.message())
   }
 
-  io.print_error(report.describe_wiring(cluster))
-  if rest is some(fabric) { io.print_error(report.describe_drained(cluster, fabric)) }
+  proof draining.fits_any_input(cluster, options.drains(), fabrics.in_use.value)
 
-  in_use: read Fabric = rest else cluster.fabric
-  proof draining.fits_any_input(cluster, options.drains(), in_use)
-  draft = draft_tables(cluster.fabric, in_use, options)
+  io.print_error(report.describe_wiring(cluster))
+  if not options.drain.is_empty() {
+    io.print_error(report.describe_drained(fabrics.drained_cables))
+  }
+
+  draft = draft_tables(fabrics, options)
 
   // The simulation reads its memory at random. Any sooner, these would only add to the peak.
   cores.use_huge_pages()

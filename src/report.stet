@@ -5,11 +5,11 @@ import ./simulation { Outcome }
 import ./wiring { Wiring }
 
 pub fn describe_wiring(wiring: Wiring) -> Text {
-  fabric = wiring.fabric
-  hosts = fabric.hosts.size + wiring.unplugged_hosts.size
+  working = wiring.working
+  hosts = working.hosts.size + wiring.unplugged_hosts.size
   failed = wiring.failed_cables.size + wiring.unplugged_hosts.size
-  cables = wiring.cables.size + fabric.hosts.size + failed
-  var text = "wiring: {fabric.switches.size.with_noun("switch", "switches")}, "
+  cables = wiring.cables.size + working.hosts.size + failed
+  var text = "wiring: {working.switches.size.with_noun("switch", "switches")}, "
   text.add("{hosts.with_noun("host")}, {cables.with_noun("cable")} ")
   text.add("({failed.with_commas()} failed)")
 
@@ -17,26 +17,26 @@ pub fn describe_wiring(wiring: Wiring) -> Text {
     text.add("\nwarning: no working cable to {wiring.unplugged_hosts.join(", ")}")
   }
 
-  var groups = fabric.host_groups()
+  var groups = working.host_groups()
   groups.sort_by_int(group => -group.size)
   for rank, group in groups {
     if rank == 0 { continue }
-    names = group.map(id => fabric.hosts[id].name)
+    names = group.map(id => working.hosts[id].name)
     text.add("\nwarning: cut off from the largest group of hosts: {names.join(", ")}")
   }
 
   text
 }
 
-pub fn describe_drained(wiring: Wiring, rest: Fabric) -> Text {
-  drained = wiring.cables.size - rest.channels.size / 2
-  "drained: {drained.with_noun("cable")}"
-}
+pub fn describe_drained(cables: Size) -> Text { "drained: {cables.with_noun("cable")}" }
 
-// `whole` has the drained cables too, and `load` doesn't.
-pub fn describe_load(whole: Fabric, load: [Int]) -> Text {
-  if whole.channels.is_empty() { return "routes: no working cable joins two switches" }
-  most = load.max() else return "routes: every working cable between switches is drained"
+// `load` has a number for each channel that's in use.
+pub fn describe_load(load: [Int], drained_cables: Size) -> Text {
+  most = load.max() else {
+    if drained_cables == 0 { return "routes: no working cable joins two switches" }
+    return "routes: every working cable between switches is drained"
+  }
+
   mean = (F64(load.sum()) / F64(load.size)).to_fixed(1)
   "routes: the busiest channel carries {most.with_commas()}, and the average is {mean}"
 }

@@ -1,5 +1,6 @@
 import random
 import ./acceptance
+import ./fabric { Fabrics }
 import ./planning
 import ./samples
 
@@ -8,7 +9,8 @@ fn check(fabric: Fabric, available: LaneCount, preference: Preference) -> Size {
   plan = planning.plan(fabric, available)
   Rerouted { columns, load, ranks } =
     reroute_by(fabric, plan.columns, plan.load, available, preference)
-  expect acceptance.accept(fabric, fabric, columns, ranks) is not none and ranks.size <= available
+  fabrics = Fabrics.undrained(Frozen.of(fabric))
+  expect acceptance.accept(fabrics, columns, ranks) is not none and ranks.size <= available
 
   // The final check leaves out the switches with no hosts.
   islands = fabric.islands()

@@ -10,23 +10,23 @@ import ./format {
 
 // What works, and what doesn't.
 pub type Wiring {
-  pub readonly fabric: Fabric,
+  pub readonly working: Frozen<Fabric>,
   pub readonly cables: List<Cable>,          // those between switches that work
   pub readonly failed_cables: List<Cable>,   // those between switches that don't
   pub readonly unplugged_hosts: List<Text>,  // the hosts whose own cable has failed
 }
-  claim has_unique_names(@fabric.switches, @fabric.hosts)
-  claim share_no_port(@fabric.hosts, @cables) and @fabric.is_joined_by(@cables)
+  claim has_unique_names(@working.switches, @working.hosts)
+  claim share_no_port(@working.hosts, @cables) and @working.is_joined_by(@cables)
 
 pub spec fn Wiring.is_read_from(self, input: [u8]) -> Bool {
   has_whole_lines(input)
-    and has_all_that_works(input, @fabric)
-    and has_working_cables(lines_of(input), @fabric.switches, @cables)
-    and avoids_failed_ports(input, @fabric)
+    and has_all_that_works(input, @working.value)
+    and has_working_cables(lines_of(input), @working.switches, @cables)
+    and avoids_failed_ports(input, @working.value)
 }
 
 pub fn Wiring.has_hosts(self) -> Bool {
-  not @fabric.hosts.is_empty() or not @unplugged_hosts.is_empty()
+  not @working.hosts.is_empty() or not @unplugged_hosts.is_empty()
 }
 
 pub table Problem | message: Str {
@@ -90,7 +90,7 @@ pub fn parse(input: [u8]) -> Wiring {
   }
 
   Wiring {
-    fabric: Fabric(reader.switches, reader.hosts, reader.cables),
+    working: Frozen.of(Fabric(reader.switches, reader.hosts, reader.cables)),
     cables: reader.cables,
     failed_cables: reader.failed_cables,
     unplugged_hosts: reader.unplugged_hosts,

@@ -19,25 +19,25 @@ const sample = """
 
 test "only the working cables become channels, in order of switch and port" {
   wiring = parse(sample)
-  expect wiring.fabric.switches == ["a", "b", "c"]
-  expect wiring.fabric.hosts.map(host => host.name) == ["ann", "bob", "cy"]
-  expect wiring.fabric.channels == [
+  expect wiring.working.switches == ["a", "b", "c"]
+  expect wiring.working.hosts.map(host => host.name) == ["ann", "bob", "cy"]
+  expect wiring.working.channels == [
     Channel { from: 0, port: 3, to: 1 },
     Channel { from: 0, port: 9, to: 1 },
     Channel { from: 1, port: 7, to: 0 },
     Channel { from: 1, port: 8, to: 0 },
   ]
 
-  expect wiring.fabric.first_channel == [0, 2, 4, 4]
+  expect wiring.working.first_channel == [0, 2, 4, 4]
   expect wiring.cables.map(cable => (cable.a.port, cable.b.port)) == [(7, 9), (3, 8)]
   expect wiring.failed_cables
     == [Cable { a: End { switch: 1, port: 3 }, b: End { switch: 2, port: 3 } }]
   expect wiring.unplugged_hosts == ["di"]
-  expect wiring.fabric.host_groups() == [[0, 1], [2]]
+  expect wiring.working.host_groups() == [[0, 1], [2]]
 }
 
 test "lines may end with CR LF" {
-  expect parse(sample.replace("\n", "\r\n")).fabric.channels == parse(sample).fabric.channels
+  expect parse(sample.replace("\n", "\r\n")).working.channels == parse(sample).working.channels
 }
 
 test "the text may begin with a byte-order mark" {
@@ -139,8 +139,8 @@ test "a wiring is refused just when it uses a port twice" (seed: Int) {
     return
   }
 
-  expect is_valid and wiring.fabric.hosts == hosts
-  expect wiring.fabric.channels == channels.sorted_by(channel => (channel.from, channel.port))
+  expect is_valid and wiring.working.hosts == hosts
+  expect wiring.working.channels == channels.sorted_by(channel => (channel.from, channel.port))
 }
 
 test "every start of a valid wiring may begin one" {
