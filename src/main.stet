@@ -5,25 +5,23 @@ import file_changes
 import file_details
 import io
 import system
-import ./acceptance { Accepted }
-import ./detours { Detours }
+import ./drafting { Choice, Draft, Unfinished }
 import ./draining
 import ./fabric { Fabric, Fabrics }
 import ./format
 import ./lanes { LaneCount, Route }
 import ./options { Options }
 import ./output { Output }
-import ./planning { Plan }
 import ./printing
 import ./promises
 import ./refusal { Shortage }
 import ./report
-import ./rerouting
 import ./shortage
 import ./simulation { Positive, Settings }
 import ./tables { Column }
 import ./traffic
 import ./wiring { Wiring }
+import ./acceptance
 
 // No tables are ever written that leave a reachable pair unconnected, that have a cycle, that
 // use a lane past `--lanes`, or whose detours are longer than was allowed or reported.
@@ -97,86 +95,55 @@ fn read_wiring(path: Path?) -> Wiring {
   cluster
 }
 
-// Tables that haven't been through the final check yet.
-type Draft { fabrics: read Fabrics, columns: List<Column>, ranks: List<List<Int>> }
-
-// Shows the load of the shortest routes and their cycles.
-fn report_shortage(fabrics: Fabrics, plan: Plan, refused: Route, available: LaneCount) -> Shortage {
-  fabric = fabrics.in_use.value
-  io.print_error(report.describe_load(plan.load, fabrics.drained_cables))
-  cycles = shortage.find_cycles(fabric, plan.columns, refused, available)
-  confirmed = refusal.confirm(fabric, plan.columns, refused, available, cycles)
+// Shows a cycle for each lane, and returns the message that ends the run.
+fn report_shortage(in_use: Fabric, unfinished: Unfinished, available: LaneCount) -> Text {
+  Unfinished { columns, refused, extra_needed } = unfinished
+  cycles = shortage.find_cycles(in_use, columns, refused, available)
+  confirmed = refusal.confirm(in_use, columns, refused, available, cycles)
     else panic("the shortage failed its final check")
   io.print_error(shortage.explain(confirmed))
-  confirmed
+  if extra_needed is some(extra) { return "the detours need --max-extra {extra}" }
+
+  io.print_error("try --detour, which moves or lengthens routes until they fit")
+  shortage.verdict(confirmed)
 }
 
-fn draft_tables(fabrics: Fabrics, options: Options) -> Draft {
-  claim if succeeds {
-    result.fabrics == fabrics and result.ranks.size <= options.lanes
-  }
-
-  claim if succeeds {
-    keeps_detours_in_check(fabrics.in_use.value, result.columns, options)
-  }
-
-  fabric = fabrics.in_use.value
-  plan = planning.plan(fabric, options.lanes)
-  match plan.lanes {
-    :suffice(ranks) => {
-      io.print_error(report.describe_load(plan.load, fabrics.drained_cables))
-      if options.detour {
-        measured = detours.measure(fabric, plan.columns)
-        if measured.worst.extra > 0 { panic("the planned routes are the shortest") }
-        io.print_error(report.describe_detours(fabric, measured))
+// Reports on the routes that were chosen, and fails unless they all have a lane.
+fn report_routes(fabrics: Fabrics, take choice: Choice, available: LaneCount) -> Draft {
+  in_use = fabrics.in_use.value
+  io.print_error(report.describe_load(choice.load, fabrics.drained_cables))
+  match take choice.tables {
+    :unfinished(unfinished) =>
+      fail Failure.too_few_lanes(report_shortage(in_use, unfinished, available))
+    :drafted(draft) => {
+      if draft.detours is some(measured) {
+        io.print_error(report.describe_detours(in_use, measured))
       }
 
-      Draft { fabrics, columns: take plan.columns, ranks }
-    }
-    :fall_short(refused) if options.detour => {
-      moved = rerouting.reroute(fabric, plan.columns, plan.load, options.lanes)
-      measured = detours.measure(fabric, moved.columns)
-      if not options.allows_extra(measured.worst.extra) {
-        _ = report_shortage(fabrics, plan, refused, options.lanes)
-        fail Failure.too_few_lanes("the detours need --max-extra {measured.worst.extra}")
-      }
-
-      io.print_error(report.describe_load(moved.load, fabrics.drained_cables))
-      io.print_error(report.describe_detours(fabric, measured))
-      Draft { fabrics, columns: take moved.columns, ranks: take moved.ranks }
-    }
-    :fall_short(refused) => {
-      confirmed = report_shortage(fabrics, plan, refused, options.lanes)
-      io.print_error("try --detour, which moves or lengthens routes until they fit")
-      fail Failure.too_few_lanes(shortage.verdict(confirmed))
+      draft
     }
   }
-}
-
-fn Draft.accept(self) -> Accepted {
-  claim result.fabrics == @fabrics and result.lane_count == @ranks.size
-
-  acceptance.accept(@fabrics, @columns, @ranks) else panic("the tables failed their final check")
 }
 
 // Returns the rest of the report, which is only true once the tables have been accepted too.
-fn Draft.simulate(self, options: Options) -> Text {
-  fabric = @fabrics.in_use.value
+fn simulate(draft: Draft, options: Options) -> Text {
+  fabric = draft.fabrics.in_use.value
   receivers = traffic.uniform(fabric, options.packets, options.seed)
   sent = receivers.sum(packets => packets.size)
   settings = Settings {
     flits: Positive(options.flits),
     depth: Positive(options.buffer),
-    lane_count: @ranks.size,
+    lane_count: draft.ranks.size,
   }
 
-  outcome = simulation.run(fabric, @columns, receivers, settings)
+  outcome = simulation.run(fabric, draft.columns, receivers, settings)
   if outcome.delivered != sent { panic("tables with no cycle can't freeze") }
 
-  var text = "lanes: {@ranks.size} of {options.lanes} used, with no cycle in any\n"
+  var text = "lanes: {draft.ranks.size} of {options.lanes} used, with no cycle in any\n"
   text.add("simulation: {report.describe_outcome(fabric, sent, outcome)}")
   if options.compare {
-    unsafe = simulation.run(fabric, @columns, receivers, Settings { ..settings, lane_count: none })
+    unsafe =
+      simulation.run(fabric, draft.columns, receivers, Settings { ..settings, lane_count: none })
     text.add("\nwithout lanes: {report.describe_outcome(fabric, sent, unsafe)}")
   }
 
@@ -195,7 +162,7 @@ fn is_link(path: Path) -> Bool {
 }
 
 // A failure is returned, so that it doesn't cancel the simulation and cut the report short.
-fn write_and_sync(accepted: Accepted, edit file: file_changes.Writer) -> io.Error? {
+fn write_and_sync(accepted: acceptance.Accepted, edit file: file_changes.Writer) -> io.Error? {
   printing.save(accepted.fabrics.in_use.value, accepted.columns, edit file) catch e { return e }
   file.sync() catch e { return e }
   none
@@ -214,7 +181,7 @@ fn save_while_simulating(draft: Draft, options: Options, out: Output) -> Bool {
       Part.all,
       :in_order,
       Saving { file: file.take() },
-      part => if part is :simulate { some(draft.simulate(options)) } else { none },
+      part => if part is :simulate { some(simulate(draft, options)) } else { none },
       (edit saving, take ending) => {
         if ending is some(text) {
           saving.ending = text
@@ -238,7 +205,7 @@ fn save_while_simulating(draft: Draft, options: Options, out: Output) -> Bool {
 // What's printed can't be taken back, so here the simulation comes first.
 fn simulate_and_print(draft: Draft, options: Options, out: Output?) {
   accepted = draft.accept()
-  io.print_error(draft.simulate(options))
+  io.print_error(simulate(draft, options))
   io.save_or_print(out?.path, add => {
     printing.write(accepted.fabrics.in_use.value, accepted.columns, add)
     if out is some(target) { target.confirm() }
@@ -262,7 +229,8 @@ fn run(options: Options) {
     io.print_error(report.describe_drained(fabrics.drained_cables))
   }
 
-  draft = draft_tables(fabrics, options)
+  choice = drafting.choose_routes(fabrics, options)
+  draft = report_routes(fabrics, choice, options.lanes)
 
   // The simulation reads its memory at random. Any sooner, these would only add to the peak.
   cores.use_huge_pages()
