@@ -17,9 +17,8 @@ import ./promises
 import ./refusal { Shortage }
 import ./report
 import ./shortage
-import ./simulation { Positive, Settings }
 import ./tables { Column }
-import ./traffic
+import ./trial
 import ./wiring { Wiring }
 import ./acceptance
 
@@ -127,27 +126,8 @@ fn report_routes(fabrics: Fabrics, take choice: Choice, available: LaneCount) ->
 
 // Returns the rest of the report, which is only true once the tables have been accepted too.
 fn simulate(draft: Draft, options: Options) -> Text {
-  fabric = draft.fabrics.in_use.value
-  receivers = traffic.uniform(fabric, options.packets, options.seed)
-  sent = receivers.sum(packets => packets.size)
-  settings = Settings {
-    flits: Positive(options.flits),
-    depth: Positive(options.buffer),
-    lane_count: draft.ranks.size,
-  }
-
-  outcome = simulation.run(fabric, draft.columns, receivers, settings)
-  if outcome.delivered != sent { panic("tables with no cycle can't freeze") }
-
-  var text = "lanes: {draft.ranks.size} of {options.lanes} used, with no cycle in any\n"
-  text.add("simulation: {report.describe_outcome(fabric, sent, outcome)}")
-  if options.compare {
-    unsafe =
-      simulation.run(fabric, draft.columns, receivers, Settings { ..settings, lane_count: none })
-    text.add("\nwithout lanes: {report.describe_outcome(fabric, sent, unsafe)}")
-  }
-
-  text
+  outcomes = report.describe_trial(draft.fabrics.in_use.value, trial.run(draft, options))
+  "{report.describe_lanes(draft.ranks.size, options.lanes)}\n{outcomes}"
 }
 
 // A fold runs its items on different cores, and only its `add` may have the file. So the writing is

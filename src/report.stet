@@ -1,7 +1,9 @@
 // Puts the results into words for the operator.
 import ./detours { Detour, Detours }
 import ./fabric { Fabric }
+import ./lanes { LaneCount }
 import ./simulation { Outcome }
+import ./trial { Trial }
 import ./wiring { Wiring }
 
 pub fn describe_wiring(wiring: Wiring) -> Text {
@@ -49,7 +51,17 @@ pub fn describe_detours(fabric: Fabric, detours: Detours) -> Text {
   "detours: {share} are longer than the shortest, by at most {extra.with_noun("cable")} ({pair})"
 }
 
-pub fn describe_outcome(fabric: Fabric, sent: Size, outcome: Outcome) -> Text {
+pub fn describe_lanes(used: Size, available: LaneCount) -> Text {
+  "lanes: {used} of {available} used, with no cycle in any"
+}
+
+pub fn describe_trial(fabric: Fabric, trial: Trial) -> Text {
+  text = "simulation: {describe_outcome(fabric, trial.sent, trial.with_lanes)}"
+  without_lanes = trial.without_lanes else return text
+  "{text}\nwithout lanes: {describe_outcome(fabric, trial.sent, without_lanes)}"
+}
+
+fn describe_outcome(fabric: Fabric, sent: Size, outcome: Outcome) -> Text {
   if sent == 0 { return "no packets to send" }
   delivered = "{outcome.delivered.with_commas()} of {sent.with_noun("packet")} arrived"
   ticks = outcome.ticks.with_noun("tick")
