@@ -1,26 +1,24 @@
-// The command itself. Apart from output and printing, the other modules only compute.
+// What every run is proved to keep to, and then the steps of a run, which `run` takes in order.
+// Apart from output and printing, the other modules only compute.
 import cli
 import cores
-import file_changes
-import file_details
 import io
 import system
 import ./drafting { Choice, Draft, Unfinished }
 import ./draining
 import ./fabric { Fabric, Fabrics }
 import ./format
-import ./lanes { LaneCount, Route }
+import ./lanes { LaneCount }
 import ./options { Options }
-import ./output { Output }
+import ./output
 import ./printing
 import ./promises
-import ./refusal { Shortage }
+import ./refusal
 import ./report
 import ./shortage
 import ./tables { Column }
 import ./trial
 import ./wiring { Wiring }
-import ./acceptance
 
 // No tables are ever written that leave a reachable pair unconnected, that have a cycle, that
 // use a lane past `--lanes`, or whose detours are longer than was allowed or reported.
@@ -130,68 +128,6 @@ fn simulate(draft: Draft, options: Options) -> Text {
   "{report.describe_lanes(draft.ranks.size, options.lanes)}\n{outcomes}"
 }
 
-// A fold runs its items on different cores, and only its `add` may have the file. So the writing is
-// done as the first item is added, while the second is still being worked on.
-type Part = write | simulate
-type Saving { file: file_changes.Writer, failure: io.Error? = none, ending: Text = "" }
-
-fn is_link(path: Path) -> Bool {
-  // The save reports any other trouble.
-  _ = file_details.link_target(path) catch _ { return false }
-  true
-}
-
-// A failure is returned, so that it doesn't cancel the simulation and cut the report short.
-fn write_and_sync(accepted: acceptance.Accepted, edit file: file_changes.Writer) -> io.Error? {
-  printing.save(accepted.fabrics.in_use.value, accepted.columns, edit file) catch e { return e }
-  file.sync() catch e { return e }
-  none
-}
-
-// The simulation takes about as long as checking, writing and syncing the tables, so it runs beside
-// them. The new file only replaces the old one after both. Returns false, having done nothing, if
-// no file can be begun there, as for a pipe, or if it's a link, which may lead to a stream.
-fn save_while_simulating(draft: Draft, options: Options, out: Output) -> Bool {
-  if is_link(out.path) { return false }
-
-  var has_begun = false
-  file_changes.save_by_writer(out.path, (edit file) => {
-    has_begun = true
-    var saving = cores.fold(
-      Part.all,
-      :in_order,
-      Saving { file: file.take() },
-      part => if part is :simulate { some(simulate(draft, options)) } else { none },
-      (edit saving, take ending) => {
-        if ending is some(text) {
-          saving.ending = text
-        } else {
-          saving.failure = write_and_sync(draft.accept(), edit saving.file)
-        }
-      },
-    )
-
-    file = take saving.file
-    io.print_error(saving.ending)
-    if saving.failure is some(e) { fail e }
-    out.confirm()
-  }) catch e {
-    if has_begun { fail e }
-  }
-
-  has_begun
-}
-
-// What's printed can't be taken back, so here the simulation comes first.
-fn simulate_and_print(draft: Draft, options: Options, out: Output?) {
-  accepted = draft.accept()
-  io.print_error(simulate(draft, options))
-  io.save_or_print(out?.path, add => {
-    printing.write(accepted.fabrics.in_use.value, accepted.columns, add)
-    if out is some(target) { target.confirm() }
-  })
-}
-
 fn run(options: Options) {
   // This comes first, so that no run which reads a newer wiring can be overwritten by this one.
   out = options.out.map(file => output.reserve(file.path()))
@@ -214,8 +150,7 @@ fn run(options: Options) {
 
   // The simulation reads its memory at random. Any sooner, these would only add to the peak.
   cores.use_huge_pages()
-  if out is some(target) and save_while_simulating(draft, options, target) { return }
-  simulate_and_print(draft, options, out)
+  output.write_tables(draft, out, () => simulate(draft, options))
 }
 
 fn report_error(exit_code: u8, message: Str) -> u8 {
