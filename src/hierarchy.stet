@@ -9,21 +9,23 @@ import ./fabric { Channel, Fabric, SwitchId }
 import ./tables { Column, Lane, no_channel }
 
 pub data Hierarchy {
-  depths: List<Size>,       // each switch's position from 1, or 0 on an island with no hosts
+  positions: List<Size>,    // of each switch, from 1, or 0 on an island with no hosts
   parents: List<SwitchId>,  // a neighbor that's earlier, or for a root, itself
 }
 
+// Which of the switches that have hosts makes the best root.
+pub type Rooting = best_connected | most_remote
+
 // Which switch comes next. The first two go by its cables to earlier ones. That keeps the order
 // from spreading evenly around the root, which in a torus would draw all the long routes through
-// there. The last does spread evenly, from a root at the cluster's edge. In a fat tree that's a
-// leaf, so the whole core comes before the other pods, and stays open to the routes between them.
-pub type Preference = most_cables | largest_share | from_edge
+// there. The last does spread evenly.
+pub type Preference = most_cables | largest_share | longest_wait
 
-fn Preference.score(self, cables_up: Size, cables: Size) -> F64 {
+fn Preference.score(self, cables_up: Size, cables: Size, since: Size) -> F64 {
   match self {
     :most_cables => F64(cables_up)
     :largest_share => F64(cables_up) / F64(cables)
-    :from_edge => 0.0
+    :longest_wait => -F64(since)
   }
 }
 
@@ -39,29 +41,29 @@ fn neighbors(fabric: Fabric, switch: SwitchId) -> [SwitchId] {
 }
 
 fn Hierarchy.add_island(edit self, fabric: Fabric, root: SwitchId, preference: Preference) {
-  var cables_up = List.filled(@depths.size, Size(0)), since = copy cables_up
+  var cables_up = List.filled(@positions.size, Size(0)), since = copy cables_up
   var candidates = Heap.of([Candidate { switch: root, score: 0.0, since: 0 }], goes_first)
-  var depth: Size = 0, seen: Size = 0
+  var position: Size = 0, seen: Size = 0
   while candidates.pop(goes_first) is some(next) {
-    if @depths[next.switch] > 0 { continue }
-    depth += 1
-    @depths[next.switch] = depth
+    if @positions[next.switch] > 0 { continue }
+    position += 1
+    @positions[next.switch] = position
     for switch in neighbors(fabric, next.switch) {
-      if @depths[switch] > 0 { continue }
+      if @positions[switch] > 0 { continue }
       if cables_up[switch] == 0 {
         seen += 1
         (since[switch], @parents[switch]) = (seen, next.switch)
       }
 
       cables_up[switch] += 1
-      score = preference.score(cables_up[switch], neighbors(fabric, switch).size)
+      score = preference.score(cables_up[switch], neighbors(fabric, switch).size, since[switch])
       candidates.push(Candidate { switch, score, since: since[switch] }, goes_first)
     }
   }
 }
 
 pub fn Hierarchy.goes_down(self, channel: Channel) -> Bool {
-  @depths[channel.to] > @depths[channel.from]
+  @positions[channel.to] > @positions[channel.from]
 }
 
 // Whether none of a column's routes from these switches goes down and then up.
@@ -82,7 +84,7 @@ pub fn Hierarchy.allows(self, fabric: Fabric, column: Column, sources: [SwitchId
 // Returns ranks for the channels, which every route climbs unless it goes down and then up.
 pub fn Hierarchy.ranks(self, fabric: Fabric) -> List<Int> {
   fabric.channels.map(channel => {
-    if @goes_down(channel) { @depths[channel.to] } else { -@depths[channel.from] }
+    if @goes_down(channel) { @positions[channel.to] } else { -@positions[channel.from] }
   })
 }
 
@@ -94,12 +96,17 @@ fn remoteness(fabric: Fabric, sources: [SwitchId], source: SwitchId) -> Int {
   reached[reached.size / 2]
 }
 
-// Returns the switches that have hosts, with the best root first.
-fn Preference.roots(self, fabric: Fabric) -> List<SwitchId> {
+// Returns the switches that have hosts, with the best root first. A tie goes by their cables.
+fn Rooting.roots(self, fabric: Fabric) -> List<SwitchId> {
   sources = fabric.sources()
   ranked = sources.map(root => {
-    edge = if self is :from_edge { remoteness(fabric, sources, root) } else { 0 }
-    (-edge, -neighbors(fabric, root).size, root)
+    cables = neighbors(fabric, root).size
+    merit: Int = match self {
+      :best_connected => cables
+      :most_remote => remoteness(fabric, sources, root)
+    }
+
+    (-merit, -cables, root)
   })
 
   ranked.sorted().map(((_, _, root)) => root)
@@ -111,22 +118,27 @@ pub data Hierarchies {
 }
 
 // Each root has hosts, and is as far as it can be from those of the lanes before, so that the lanes
-// forbid different routes. The preference breaks a tie.
-pub fn Hierarchies.new(fabric: Fabric, lane_count: Size, preference: Preference) -> Hierarchies {
+// forbid different routes. `rooting` breaks a tie.
+pub fn Hierarchies.new(
+  fabric: Fabric,
+  lane_count: Size,
+  rooting: Rooting,
+  preference: Preference,
+) -> Hierarchies {
   claim result.lanes.size == lane_count
 
   switches = fabric.switches.size
   var lanes = List<Hierarchy>(), nearest = List.filled(switches, Lane(0))
   var gaps = List.filled(switches, no_way)
-  roots = preference.roots(fabric)
+  roots = rooting.roots(fabric)
   for lane in 0..lane_count {
     var hierarchy = Hierarchy {
-      depths: List.filled(switches, Size(0)),
+      positions: List.filled(switches, Size(0)),
       parents: List.filled_by(switches, switch => SwitchId(switch)),
     }
 
     for root in roots.sorted_by(root => -Int(gaps[root])) {
-      if hierarchy.depths[root] > 0 { continue }
+      if hierarchy.positions[root] > 0 { continue }
       hierarchy.add_island(fabric, root, preference)
       for switch, distance in Descent(fabric, root).distances() {
         if distance < gaps[switch] { (gaps[switch], nearest[switch]) = (distance, Lane(lane)) }

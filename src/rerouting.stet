@@ -9,12 +9,17 @@
 // switch is stranded, so is its way up to the root, and the routes are grown again.
 import parallel
 import ./fabric { ChannelId, Fabric, SwitchId }
-import ./hierarchy { Hierarchies, Preference }
+import ./hierarchy { Hierarchies, Preference, Rooting }
 import ./lanes { LaneCount }
 import ./tables { Column, Lane, no_channel }
 
 // `load` and `ranks` are as in a Plan.
-pub data Rerouted { columns: List<Column>, load: List<Int>, ranks: List<List<Int>> }
+pub data Rerouted {
+  attempt: Attempt,
+  columns: List<Column>,
+  load: List<Int>,
+  ranks: List<List<Int>>,
+}
 
 // A bit for each lane.
 type LaneSet = u64
@@ -23,6 +28,76 @@ const most_lanes = 64
 
 // How often each destination is routed again. A third round would only gain a few percent.
 const rounds = 2
+
+// No one kind of hierarchy suits every cluster, so each of these is tried. If `keeps_columns`, a
+// destination's shortest routes stay as they are if lane 0 is open to them all.
+//
+// `from_edge` is for fat trees. Its root is a leaf, so the whole core comes before the other pods,
+// and stays open to the routes between them. Most columns then fit as they are, and moving them
+// could upset the balance.
+pub table Attempt | rooting: Rooting | preference: Preference | keeps_columns: Bool {
+  by_cables       | :best_connected  | :most_cables           | false
+  by_share        | :best_connected  | :largest_share         | false
+  from_edge       | :most_remote     | :longest_wait          | true
+}
+
+// Starts from shortest routes that didn't fit and their load, and ignores their lanes. Each attempt
+// is made on a core of its own.
+pub fn reroute(fabric: Fabric, columns: [Column], load: [Int], available: LaneCount) -> Rerouted {
+  claim result.ranks.size <= available
+
+  var results = parallel.map(Attempt.all, attempt => attempt.make(fabric, columns, load, available))
+  results.swap_remove(find_winner(results, load))
+}
+
+// The winner is the first of those whose busiest channel carries least. But if `from_edge`
+// lengthens no route, as in an undamaged fat tree, none is lengthened for the sake of balance. The
+// other attempts have no such say, since in a damaged tree their shortest routes can be several
+// times as busy.
+fn find_winner(results: [Rerouted], shortest_load: [Int]) -> Size {
+  shortest = shortest_load.sum()
+  must_be_shortest =
+    results.any(moved => moved.attempt is :from_edge and moved.load.sum() == shortest)
+  winner = results.find_min_by(moved => {
+    is_ruled_out = must_be_shortest and moved.load.sum() != shortest
+    (is_ruled_out, moved.load.max() else 0)
+  })
+
+  winner else panic("there are attempts")
+}
+
+fn Attempt.make(
+  self,
+  fabric: Fabric,
+  take columns: List<Column>,
+  take load: List<Int>,
+  available: LaneCount,
+) -> Rerouted {
+  claim result.ranks.size <= available
+
+  hierarchies = Hierarchies(fabric, min(available, most_lanes), @rooting, @preference)
+  sources = fabric.sources()
+  is_kept =
+    columns.map(column => @keeps_columns and hierarchies.lanes[0].allows(fabric, column, sources))
+
+  var router = Router(fabric, hierarchies, load)
+  for _ in 0..rounds {
+    for id, edit column in columns {
+      if is_kept[id] {
+        column.lanes = []
+        continue
+      }
+
+      router.add_load(column, -1)
+      column = router.route(fabric.hosts[id].switch)
+      router.add_load(column, 1)
+    }
+  }
+
+  lanes = router.hierarchies.lanes
+  ranks = close_gaps(edit columns, lanes.size).map(lane => lanes[lane].ranks(fabric))
+  Rerouted { attempt: self, columns, load: take router.load, ranks }
+}
 
 // A channel, as the switch that it leads to sees it.
 type Inlet { channel: ChannelId, from: SwitchId, down: LaneSet }
@@ -186,61 +261,4 @@ fn close_gaps(edit columns: [Column], lane_count: Size) -> List<Lane> {
   }
 
   List.filled_by(lane_count, lane => Lane(lane)).filter(lane => is_taken[lane])
-}
-
-fn reroute_by(
-  fabric: Fabric,
-  take columns: List<Column>,
-  take load: List<Int>,
-  available: LaneCount,
-  preference: Preference,
-) -> Rerouted {
-  claim result.ranks.size <= available
-
-  var router = Router(fabric, Hierarchies(fabric, min(available, most_lanes), preference), load)
-
-  // In a fat tree most columns fit this order as they are, and moving them could upset the balance.
-  sources = fabric.sources()
-  stays = columns.map(column => {
-    preference is :from_edge and router.hierarchies.lanes[0].allows(fabric, column, sources)
-  })
-
-  for _ in 0..rounds {
-    for id, edit column in columns {
-      if stays[id] {
-        column.lanes = []
-        continue
-      }
-
-      router.add_load(column, -1)
-      column = router.route(fabric.hosts[id].switch)
-      router.add_load(column, 1)
-    }
-  }
-
-  lanes = router.hierarchies.lanes
-  ranks = close_gaps(edit columns, lanes.size).map(lane => lanes[lane].ranks(fabric))
-  Rerouted { columns, load: take router.load, ranks }
-}
-
-// Starts from shortest routes that didn't fit and their load, and ignores their lanes. It tries
-// each kind of hierarchy, on a core of its own, and keeps the one whose busiest channel carries
-// least.
-pub fn reroute(fabric: Fabric, columns: [Column], load: [Int], available: LaneCount) -> Rerouted {
-  claim result.ranks.size <= available
-
-  var attempts = parallel.map(
-    Preference.all,
-    preference => reroute_by(fabric, columns, load, available, preference),
-  )
-
-  // An undamaged fat tree needs no longer routes, and doesn't get any for the sake of balance. In a
-  // damaged one, an attempt that avoids them can be several times as busy.
-  shortest = load.sum()
-  if attempts[Int(Preference.from_edge)].load.sum() == shortest {
-    attempts.retain(attempt => attempt.load.sum() == shortest)
-  }
-
-  best = attempts.find_min_by(attempt => attempt.load.max() else 0) else panic("one was kept")
-  attempts.swap_remove(best)
 }
