@@ -1,6 +1,6 @@
 import random
 import ./samples
-import ./witness
+import ./shortage/witness
 
 // Returns the turns of a short random walk that the graph lacks.
 fn new_turns(fabric: Fabric, known: Set<Edge>, edit rng: random.Rng) -> List<Edge> {

@@ -1,7 +1,7 @@
 import ./descent { Descent }
 import ./plain/routing
 import ./planning
-import ./replay
+import ./shortage/replay
 import ./samples
 
 type Turns = List<(Int, Int)>

@@ -13,9 +13,9 @@ import ./options { Options }
 import ./output
 import ./printing
 import ./promises
-import ./refusal
-import ./report
 import ./shortage
+import ./report
+import ./shortage/explanation
 import ./tables { Column }
 import ./trial
 import ./wiring { Wiring }
@@ -27,16 +27,16 @@ claim before printing.save(fabric, columns, _) { may_be_written(fabric, columns)
 
 // It only says that the lanes don't suffice after explaining a confirmed shortage, of `--lanes`
 // lanes. With `--detour`, it only does so if there's a `--max-extra`.
-claim before report_error(exit_code, _) { exit_code != 1 or shortage.explain returned _ }
+claim before report_error(exit_code, _) { exit_code != 1 or explanation.explain returned _ }
 
-claim before shortage.explain(confirmed) {
+claim before explanation.explain(confirmed) {
   is_what_was_read(confirmed.fabric) and any cli.read<Options>(_, _, _, _, _) returned options {
     confirmed.cycles.size == options.lanes and (not options.detour or options.max_extra is not none)
   }
 }
 
 spec fn may_be_written(fabric: Fabric, columns: [Column]) -> Bool {
-  not shortage.explain called
+  not explanation.explain called
     and is_what_was_read(fabric)
     and connects_all_that_works(fabric, columns)
     and promises.has_no_cycle(fabric, columns)
@@ -95,14 +95,14 @@ fn read_wiring(path: Path?) -> Wiring {
 // Shows a cycle for each lane, and returns the message that ends the run.
 fn report_shortage(in_use: Fabric, unfinished: Unfinished, available: LaneCount) -> Text {
   Unfinished { columns, refused, extra_needed } = unfinished
-  cycles = shortage.find_cycles(in_use, columns, refused, available)
-  confirmed = refusal.confirm(in_use, columns, refused, available, cycles)
+  cycles = explanation.find_cycles(in_use, columns, refused, available)
+  confirmed = shortage.confirm(in_use, columns, refused, available, cycles)
     else panic("the shortage failed its final check")
-  io.print_error(shortage.explain(confirmed))
+  io.print_error(explanation.explain(confirmed))
   if extra_needed is some(extra) { return "the detours need --max-extra {extra}" }
 
   io.print_error("try --detour, which moves or lengthens routes until they fit")
-  shortage.verdict(confirmed)
+  explanation.verdict(confirmed)
 }
 
 // Reports on the routes that were chosen, and fails unless they all have a lane.

@@ -1,80 +1,127 @@
-// Explains a shortage of lanes. Each wait in a cycle is traced back through the tables to a route
-// that makes it, so that the operator can confirm the cycle by hand.
-import ./fabric { ChannelId, Fabric }
+// Decides whether the lanes really fall short, trusting nothing about the code that says so. That
+// code supplies the evidence: a cycle for each lane, with a route for each of its waits.
+//
+// The evidence comes from shortage/. There replay.stet finds the cycles, using the graph in
+// witness.stet, and explanation.stet finds their routes and puts a confirmed Shortage into words.
+import ./fabric { ChannelId, Fabric, SwitchId }
 import ./lanes { LaneCount, Route }
-import ./refusal { Cycle, Shortage, makes_turn }
-import ./replay
-import ./tables { Column }
+import ./promises {
+  cannot_be_finished, closes_cycle, finishes, has_no_cycle, is_cycle, makes_wait, stays_within,
+  switch_after, turns, waits_for,
+}
+import ./tables { Column, no_channel }
 
-// Returns a route that was placed in the lane and makes this turn, or else the refused route.
-fn cause(
-  fabric: Fabric,
-  columns: [Column],
-  refused: Route,
-  lane: Int,
-  held: ChannelId,
-  wanted: ChannelId,
-) -> Route {
-  sources = fabric.sources()
-  channel = fabric.channels[held]
-  for destination, column in columns[..refused.destination + 1] {
-    if column.channel(fabric, channel.from) != held { continue }
-    next = column.next(fabric)
-    if next[channel.to] != wanted { continue }
-    for source in sources {
-      route = Route { source, destination }
-      if route == refused { break }
-      if column.lane(source) == lane and makes_turn(fabric, next, source, held, wanted) {
-        return route
-      }
-    }
+// On `routes[i]`, `chain[i]` waits for the channel after it. The last channel is the first again.
+pub data Cycle { chain: List<ChannelId>, routes: List<Route> }
+
+pub type Shortage {
+  pub readonly fabric: read Fabric,
+  pub readonly columns: [Column],
+  pub readonly refused: Route,
+  pub readonly cycles: List<Cycle>,  // one for each lane
+}
+  // Each cycle is a real one.
+  claim are_real(@fabric, @columns, @refused, @cycles)
+  // No tables are given up that these routes and lanes could still have become.
+  claim cannot_be_finished(@fabric, @columns, @refused, @cycles.size)
+
+spec fn are_real(fabric: Fabric, columns: [Column], refused: Route, cycles: [Cycle]) -> Bool {
+  cycles.size > 0 and every lane, cycle in cycles {
+    closes_cycle(fabric, columns, refused, lane, cycle.chain, cycle.routes)
   }
-
-  refused
 }
 
-// Returns a cycle for each lane, which `refusal.confirm` has yet to check.
-pub fn find_cycles(
+pub fn confirm(
   fabric: Fabric,
   columns: [Column],
   refused: Route,
   available: LaneCount,
-) -> List<Cycle> {
-  var cycles = List<Cycle>()
-  for lane, circle in replay.cycles(fabric, columns, refused, available) {
-    chain = circle + [circle[0]]
-    routes = List.filled_by(
-      circle.size,
-      i => cause(fabric, columns, refused, lane, chain[i], chain[i + 1]),
-    )
-    cycles.push(Cycle { chain, routes })
+  take cycles: List<Cycle>,
+) -> Shortage? {
+  claim if result is some(shortage) {
+    shortage.fabric == fabric
+      and shortage.columns == columns
+      and shortage.refused == refused
+      and shortage.cycles.size == available
   }
 
-  cycles
-}
-
-fn route_name(fabric: Fabric, route: Route) -> Text {
-  "the route from {fabric.switches[route.source]} to {fabric.hosts[route.destination].name}"
-}
-
-pub fn explain(shortage: Shortage) -> Text {
-  Shortage { fabric, refused, cycles, .. } = shortage
-  var text = "not enough lanes: {route_name(fabric, refused)} closes a cycle in every lane"
+  if cycles.size != available { return none }
   for lane, cycle in cycles {
-    text.add("\nin lane {lane}:")
-    for i, route in cycle.routes {
-      (held, wanted) = (cycle.chain[i], cycle.chain[i + 1])
-      text.add("\n  {fabric.channel_name(held)} waits for {fabric.channel_name(wanted)}")
-      text.add(" on {route_name(fabric, route)}")
-    }
+    if not check_cycle(fabric, columns, refused, lane, cycle) { return none }
   }
 
-  text
+  prove cannot_be_finished(fabric, columns, refused, cycles.size) by {
+    no_lane_will_do(fabric, columns, refused, cycles)
+  }
+
+  Shortage { fabric, columns, refused, cycles }
 }
 
-// With more than one lane, the routes might have fitted if the earlier ones had been in others.
-pub fn verdict(shortage: Shortage) -> Text {
-  lanes = shortage.cycles.size
-  if lanes == 1 { return "these routes don't fit in 1 lane" }
-  "couldn't fit these routes in {lanes} lanes, but didn't try every assignment"
+fn check_cycle(fabric: Fabric, columns: [Column], refused: Route, lane: Int, cycle: Cycle) -> Bool {
+  claim if result {
+    closes_cycle(fabric, columns, refused, lane, cycle.chain, cycle.routes)
+  }
+
+  Cycle { chain, routes } = cycle
+  if chain.size != routes.size + 1 or chain.first() != chain.last() { return false }
+  for i, route in routes {
+    column = columns.get(route.destination) else return false
+    if not fabric.hosts.any(host => host.switch == route.source) { return false }
+    if not makes_turn(fabric, column.next(fabric), route.source, chain[i], chain[i + 1]) {
+      return false
+    }
+
+    is_earlier = (route.destination, route.source) < (refused.destination, refused.source)
+    if route != refused and not (is_earlier and column.lane(route.source) == lane) { return false }
+  }
+
+  routes.has(refused)
+}
+
+// Whether the route from `source` takes the channel `held`, and straight after it `wanted`.
+pub fn makes_turn(
+  fabric: Fabric,
+  next: [ChannelId],
+  source: SwitchId,
+  held: ChannelId,
+  wanted: ChannelId,
+) -> Bool {
+  claim if result {
+    any hops: Int { turns(fabric.channels, next, source, hops, held, wanted) }
+  }
+
+  var switch = source, previous = no_channel
+  for hops in 0..next.size {
+    invariant switch == switch_after(fabric.channels, next, source, hops)
+    invariant if previous != no_channel {
+      before = switch_after(fabric.channels, next, source, hops - 1)
+      hops > 0 and promises.forwards(fabric.channels, next, before) and next[before] == previous
+    }
+
+    id = next[switch]
+    if id == no_channel { return false }
+    channel = fabric.channels.get(id) else return false
+    if channel.from != switch { return false }
+    if previous == held and id == wanted and held != no_channel { return true }
+
+    (switch, previous) = (channel.to, id)
+  }
+
+  false
+}
+
+proof fn no_lane_will_do(fabric: Fabric, columns: [Column], refused: Route, cycles: [Cycle]) {
+  require are_real(fabric, columns, refused, cycles)
+  claim cannot_be_finished(fabric, columns, refused, cycles.size)
+
+  prove every finished: List<Column> {
+    if finishes(fabric, finished, columns, refused)
+        and stays_within(fabric, finished, cycles.size) {
+      not has_no_cycle(fabric, finished)
+    }
+  } by {
+    lane = finished[refused.destination].lane_at(refused.source)
+    Cycle { chain, routes } = cycles[lane]
+    prove every i in 1..chain.size { waits_for(fabric, finished, lane, chain[i - 1], chain[i]) }
+  }
 }

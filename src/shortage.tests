@@ -1,50 +1,57 @@
-import ./fabric { SwitchId }
 import ./planning
 import ./samples
+import ./shortage/explanation
 
-// Reads the explanation as an operator would, and follows each route that it names.
-fn confirm(fabric: Fabric, columns: [Column], refused: Route, available: LaneCount) {
-  cycles = find_cycles(fabric, columns, refused, available)
-  shortage =
-    refusal.confirm(fabric, columns, refused, available, cycles) else panic("it's a real shortage")
-  sections = explain(shortage).split_text("\nin lane ").list()
-  expect sections.size == 1 + available
-  for lane, section in sections[1..] {
-    var helds = List<Text>(), wanteds = List<Text>(), names_refused = false
-    for line in section.lines()[1..] {
-      [held, "waits", "for", wanted, "on", "the", "route", "from", from, "to", to] =
-        line.words().list() else panic("unexpected line: {line}")
+type Flaw =
+  | spare_lane
+  | swapped_lanes
+  | open_chain
+  | skipped_wait
+  | wrong_route
+  | no_such_route
+  | moved_route
+  | no_such_source
+  | other_refused
+  | no_waits
 
-      source = from[1..].to_int() else panic("a switch is called s and its number")
-      destination = to[1..].to_int() else panic("a host is called h and its number")
-      if (Route { source: SwitchId(source), destination }) == refused {
-        names_refused = true
-      } else {
-        expect (destination, source) < (Int(refused.destination), Int(refused.source))
-        expect columns[destination].lane(source) == lane
-      }
+test "a shortage with a flaw is not confirmed" {
+  fabric = samples.torus(8)
+  plan = planning.plan(fabric, 2)
+  :fall_short(found) = plan.lanes else panic("it needs more lanes")
+  var columns = copy plan.columns, refused = copy found, available: LaneCount = 2
+  var cycles = explanation.find_cycles(fabric, columns, refused, available)
+  expect confirm(fabric, columns, refused, available, cycles) is not none
 
-      route = samples.follow(fabric, columns[destination], source)
-      names = route.map(channel => fabric.channel_name(ChannelId(channel)))
-      expect " {names.join(" ")} ".contains(" {held} {wanted} ")
-      helds.push(held)
-      wanteds.push(wanted)
+  place = cycles[1].routes.find_where(route => route != refused) else panic("it takes two routes")
+  placed = cycles[1].routes[place]
+  match each(Flaw.all) {
+    :spare_lane => available = 3
+    :swapped_lanes => cycles.swap(0, 1)
+    :open_chain => {
+      _ = cycles[1].chain.remove(0)
+      _ = cycles[1].routes.remove(0)
     }
-
-    expect names_refused and wanteds == helds[1..] + helds[..1]
+    :skipped_wait => {
+      _ = cycles[1].chain.remove(1)
+      _ = cycles[1].routes.remove(1)
+    }
+    :wrong_route => cycles[1].routes.fill(refused)
+    :no_such_route => cycles[1].routes[place].destination = columns.size
+    :no_such_source => cycles[1].routes[place].source = 64
+    :moved_route => columns[placed.destination].set_lane(placed.source, 0)
+    :other_refused => refused.destination += 1
+    :no_waits => cycles[1] = Cycle { chain: [0], routes: [] }
   }
+
+  expect confirm(fabric, columns, refused, available, cycles) is none
 }
 
-// Returns false if the lanes suffice.
-fn is_explained(fabric: Fabric, available: LaneCount) -> Bool {
-  plan = planning.plan(fabric, available)
-  :fall_short(refused) = plan.lanes else return false
-  confirm(fabric, plan.columns, refused, available)
-  true
+// The ring has 10 channels, two from each switch. The first of switch 1 leads back to switch 0.
+test "a route that goes astray makes no turn" {
+  fabric = samples.ring(5)
+  expect makes_turn(fabric, [0, 3, no_channel, 6, 8], 0, 0, 3)
+  expect not makes_turn(fabric, [0, 3, no_channel, 6, 8], 1, 0, 3)
+  wanted = each(ChannelId(5), 10)
+  expect not makes_turn(fabric, [0, wanted, no_channel, 6, 8], 0, 0, wanted)
+  expect not makes_turn(fabric, [0, 2, no_channel, 6, 8], 0, 0, 3)
 }
-
-test "each wait is on a route in that lane, and the waits form a circle" (seed: Int) {
-  _ = is_explained(samples.damaged(seed), 1)
-}
-
-test "there's a cycle for every lane" { expect is_explained(samples.torus(8), each(1, 2, 3)) }

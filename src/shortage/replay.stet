@@ -2,9 +2,9 @@
 // yes or no, so this goes through each lane's routes again, with a graph that remembers its paths.
 // That's several times slower, and is only done to explain a shortage.
 import parallel
-import ./fabric { ChannelId, Fabric, SwitchId }
-import ./lanes { LaneCount, Route }
-import ./tables { Column, no_channel }
+import ../fabric { ChannelId, Fabric, SwitchId }
+import ../lanes { LaneCount, Route }
+import ../tables { Column, no_channel }
 import ./witness { Graph }
 
 // A turn is banned once it's known to close a cycle by itself. That never stops being true.
