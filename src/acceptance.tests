@@ -1,27 +1,27 @@
-import ./samples { Plan, plan_for }
+import ./samples { RoutedFabric, routed }
 
-fn is_accepted(draft: Plan) -> Bool {
-  accept(Fabrics.undrained(Frozen.of(draft.fabric)), draft.columns, draft.ranks) is not none
+fn is_accepted(sample: RoutedFabric) -> Bool {
+  accept(Fabrics.undrained(Frozen.of(sample.fabric)), sample.columns, sample.ranks) is not none
 }
 
 // The claims would hold of a check that refused everything.
 test "the tables that we build are accepted" (seed: Int) {
-  expect is_accepted(plan_for(samples.damaged(seed)))
+  expect is_accepted(routed(samples.damaged(seed)))
 }
 
 test "so are those of larger clusters" {
-  expect is_accepted(plan_for(samples.torus(12)))
-  expect is_accepted(plan_for(samples.fat_tree(16, 8)))
+  expect is_accepted(routed(samples.torus(12)))
+  expect is_accepted(routed(samples.fat_tree(16, 8)))
 }
 
 test "tables have to connect hosts that only a drained cable joins" {
   triangle = [(0, 1), (1, 2), (2, 0)]
   (drained_cables, is_connected) = each((1, true), (2, false))
-  draft = plan_for(samples.build(3, [0, 1, 2], triangle[..3 - drained_cables]))
+  sample = routed(samples.build(3, [0, 1, 2], triangle[..3 - drained_cables]))
   working = Frozen.of(samples.build(3, [0, 1, 2], triangle))
-  fabrics = Fabrics { working, in_use: Frozen.of(draft.fabric), drained_cables }
-  expect is_accepted(draft)
-  expect (accept(fabrics, draft.columns, draft.ranks) is not none) == is_connected
+  fabrics = Fabrics { working, in_use: Frozen.of(sample.fabric), drained_cables }
+  expect is_accepted(sample)
+  expect (accept(fabrics, sample.columns, sample.ranks) is not none) == is_connected
 }
 
 type Flaw =
@@ -36,18 +36,18 @@ type Flaw =
 
 // The ring has 10 channels, two from each switch. The first of switch 1 leads back to switch 0.
 test "tables with a flaw are refused" {
-  var draft = plan_for(samples.ring(5))
-  expect is_accepted(draft)
+  var sample = routed(samples.ring(5))
+  expect is_accepted(sample)
   match each(Flaw.all) {
-    :gap => draft.columns[2].set_exit(1, 0)
-    :loop_back => draft.columns[2].set_exit(1, 1)
-    :overshoot => draft.columns[1].set_exit(1, 2)
-    :foreign_channel => draft.columns[1].set_exit(3, 3)
-    :no_such_channel => draft.columns[1].set_exit(0, 11)
-    :no_such_lane => draft.columns[1].set_lane(0, 2)
-    :one_lane => for edit column in draft.columns { column.lanes.fill(0) }
-    :lost_column => draft.columns.truncate(4)
+    :gap => sample.columns[2].set_exit(1, 0)
+    :loop_back => sample.columns[2].set_exit(1, 1)
+    :overshoot => sample.columns[1].set_exit(1, 2)
+    :foreign_channel => sample.columns[1].set_exit(3, 3)
+    :no_such_channel => sample.columns[1].set_exit(0, 11)
+    :no_such_lane => sample.columns[1].set_lane(0, 2)
+    :one_lane => for edit column in sample.columns { column.lanes.fill(0) }
+    :lost_column => sample.columns.truncate(4)
   }
 
-  expect not is_accepted(draft)
+  expect not is_accepted(sample)
 }

@@ -232,17 +232,17 @@ pub fn Graph.new(shape: Shape, tuning: Tuning = Tuning {}) -> Graph {
 pub fn Graph.into_ranks(take self) -> List<Int> { take @ranks }
 
 // The edges from position `start` on close a cycle. If `is_alone`, the first does so by itself.
-pub data Refusal { start: Size, is_alone: Bool }
+pub data Clash { start: Size, is_alone: Bool }
 
 // Adds all the edges, or else none. They're the ones that a route lacks, in its order, so the graph
 // has none of them, and already leads from each one's head to the next one's tail.
-pub inline fn Graph.add(edit self, shape: Shape, edges: [Edge]) -> Refusal? {
+pub inline fn Graph.add(edit self, shape: Shape, edges: [Edge]) -> Clash? {
   if @landmarks > 0 {
     var ahead: u64 = 0
     for start, edge in reverse edges {
       (before, after) = (@forward.behind[edge.tail], @backward.behind[edge.head])
       ahead |= after
-      if before & ahead != 0 { return Refusal { start, is_alone: before & after != 0 } }
+      if before & ahead != 0 { return Clash { start, is_alone: before & after != 0 } }
     }
   }
 
@@ -250,7 +250,7 @@ pub inline fn Graph.add(edit self, shape: Shape, edges: [Edge]) -> Refusal? {
     if @ranks[edge.tail] >= @ranks[edge.head] and @reorder(shape, edge) is some(meeting) {
       for added in edges[start + 1..] { @flip(shape, added) }
       @consider_landmark(shape, meeting)
-      return Refusal { start, is_alone: start == edges.size - 1 }
+      return Clash { start, is_alone: start == edges.size - 1 }
     }
 
     @flip(shape, edge)

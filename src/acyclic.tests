@@ -28,11 +28,11 @@ fn compare_with_witness(fabric: Fabric, seed: Int, tuning: Tuning) {
       start -= 1
     }
 
-    if graph.add(shape, edges) is some(refusal) {
-      expect refusal.start < start
+    if graph.add(shape, edges) is some(clash) {
+      expect clash.start < start
       for edge in edges[start..] { plain.undo(edge.tail, edge.head) }
-      edge = edges[refusal.start]
-      expect not refusal.is_alone or plain.add(edge.tail, edge.head) is not none
+      edge = edges[clash.start]
+      expect not clash.is_alone or plain.add(edge.tail, edge.head) is not none
     } else {
       expect start == 0
       known.extend(edges)

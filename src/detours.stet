@@ -102,9 +102,9 @@ pub fn measure(fabric: Fabric, columns: [Column]) -> Detours {
   require columns.size == fabric.hosts.size
   claim result.covers(fabric, columns)
 
-  (sources, has_hosts) = (fabric.sources(), fabric.has_hosts())
-  distances = parallel.filled_by(has_hosts.size, home => {
-    if has_hosts[home] { checked_distances(fabric, SwitchId(home)) } else { List<u32>() }
+  (sources, is_source) = (fabric.sources(), fabric.source_flags())
+  distances = parallel.filled_by(is_source.size, home => {
+    if is_source[home] { checked_distances(fabric, SwitchId(home)) } else { List<u32>() }
   })
 
   tallies = parallel.filled_by(fabric.hosts.size, id => {

@@ -10,7 +10,7 @@ fn rerouted(fabric: Fabric, available: Size) -> List<Column> {
 
 // Returns every route, by sender and then by receiver, as its length less the shortest.
 fn plain_detours(fabric: Fabric, columns: [Column]) -> List<Detour> {
-  shortest = samples.plan_for(fabric).columns
+  shortest = samples.routed(fabric).columns
   var all = List<Detour>()
   for sender, from in fabric.hosts {
     for receiver, to in fabric.hosts {

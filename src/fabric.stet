@@ -128,12 +128,13 @@ pub fn Fabric.residents(self) -> List<List<Int>> {
   residents
 }
 
-pub fn Fabric.has_hosts(self) -> List<Bool> {
-  claim every switch, has_hosts in result { has_hosts == @hosts.any(host => host.switch == switch) }
+// Returns for each switch whether it has a host, and so is a source.
+pub fn Fabric.source_flags(self) -> List<Bool> {
+  claim every switch, is_source in result { is_source == @hosts.any(host => host.switch == switch) }
 
-  var has_hosts = List.filled(@switches.size, false)
-  for host in @hosts { has_hosts[host.switch] = true }
-  has_hosts
+  var is_source = List.filled(@switches.size, false)
+  for host in @hosts { is_source[host.switch] = true }
+  is_source
 }
 
 // Groups the switches into islands, which are joined within by working cables and cut off from each

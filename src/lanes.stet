@@ -52,7 +52,7 @@ pub fn Layout.new(fabric: Fabric) -> Layout {
     degrees,
     turn_count,
     shape: Shape(fabric),
-    is_source: fabric.has_hosts(),
+    is_source: fabric.source_flags(),
   }
 }
 
@@ -200,7 +200,7 @@ simd fn Bank.admit(edit self, layout: Layout, next: [ChannelId], source: SwitchI
     }
 
     while @graphs.size <= lane { @graphs.push(Graph(layout.shape)) }
-    refusal = @graphs[lane].add(layout.shape, @edges) else {
+    clash = @graphs[lane].add(layout.shape, @edges) else {
       for switch in walked[..walked_count] {
         @turns[rows[hops[switch].to] + hops[switch].entry] &= ~lacks
         routes[switch] &= ~lacks
@@ -209,9 +209,9 @@ simd fn Bank.admit(edit self, layout: Layout, next: [ChannelId], source: SwitchI
       return
     }
 
-    place = gaps[refusal.start]
+    place = gaps[clash.start]
     hop = hops[walked[place]]
-    @turns[rows[hop.to] + hop.entry] |= bars * u8(Int(refusal.is_alone))
+    @turns[rows[hop.to] + hop.entry] |= bars * u8(Int(clash.is_alone))
     walked_count = place + 1
   }
 

@@ -77,7 +77,7 @@ test "a torus, which takes several lanes, agrees with the plain version" {
 // It takes more than one bank, and a replay panics if it would have chosen any other lane.
 test "a larger torus is refused by each bank in turn, until there are enough lanes" {
   fabric = samples.torus(14)
-  needed = samples.plan_for(fabric).lane_count
+  needed = samples.routed(fabric).lane_count
   expect needed > bank_size + 2 and lanes_for(fabric, needed) == needed
 
   available = each(bank_size, bank_size + 1, needed - 1)

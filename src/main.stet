@@ -165,8 +165,8 @@ fn main() -> u8 {
     return match failure {
       Failure(:too_few_lanes(message)) => report_error(1, message)
       Failure(:bad_input(message)) => report_error(2, message)
-      output.Refusal(:is_wiring) => report_error(2, "--out would overwrite the wiring")
-      output.Refusal(:in_use) =>
+      output.Conflict(:is_wiring) => report_error(2, "--out would overwrite the wiring")
+      output.Conflict(:another_run) =>
         report_unwritten("another run is using that file, so try again later")
       io.Error(e) => report_unwritten("{e}")
     }

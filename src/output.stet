@@ -15,7 +15,7 @@ import ./drafting { Draft }
 import ./printing
 import ./wiring
 
-pub type Refusal = in_use | is_wiring
+pub type Conflict = another_run | is_wiring
 
 // Keeps other runs from saving to `path`, until it's dropped or the process ends.
 pub type Output { pub readonly path: Path, lock: io.File? = none, failure: io.Error? = none }
@@ -29,9 +29,9 @@ pub fn reserve(take path: Path) -> Output {
 // Refuses early, before any work is done. A file that can't be read is left for `confirm`, since it
 // may be a stream's.
 pub fn Output.refuse_wiring(self, source: Path?) {
-  if source is some(path) and io.is_same_file(path, @path) { fail Refusal.is_wiring }
+  if source is some(path) and io.is_same_file(path, @path) { fail Conflict.is_wiring }
   is_wiring = io.stat(@path)?.kind == :file and (holds_wiring(@path) catch _ { false })
-  if is_wiring { fail Refusal.is_wiring }
+  if is_wiring { fail Conflict.is_wiring }
 }
 
 // `simulate` returns the end of the report, which is printed even if the tables can't be written.
@@ -117,7 +117,7 @@ fn Output.confirm(self) {
   if @failure is some(failure) { fail failure }
   is_held = @lock is some(file) and io.stat(path) is some(stat) and stat.is_same_file(file.stat())
   if not is_held { fail io.error(@path, :changed) }
-  if holds_wiring(@path) { fail Refusal.is_wiring }
+  if holds_wiring(@path) { fail Conflict.is_wiring }
 }
 
 // Tables can run to gigabytes, so this only reads on while the file could still be a wiring.
@@ -163,6 +163,6 @@ fn lock(out: Path) -> io.File? {
     io.open(path) catch _ { fail e }
   }
 
-  file.lock(0s) catch io.Error { reason: :busy, .. } { fail Refusal.in_use }
+  file.lock(0s) catch io.Error { reason: :busy, .. } { fail Conflict.another_run }
   file
 }

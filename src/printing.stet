@@ -39,10 +39,10 @@ const band = 8
 type Printer {
   fabric: read Fabric,
   columns: [Column],
-  has_hosts: List<Bool>,
-  is_wide: List<Bool>,  // whether any of each switch's exits takes more than a byte
-  has_lanes: Bool,      // other than lane 0
-  starts: List<Text>,   // of each host's lines
+  is_source: List<Bool>,  // whether each switch has a host
+  is_wide: List<Bool>,    // whether any of each switch's exits takes more than a byte
+  has_lanes: Bool,        // other than lane 0
+  starts: List<Text>,     // of each host's lines
   start_pieces: List<Piece>,
   lane_pieces: List<Piece>,
   room: Size,  // for the lines of any one switch
@@ -52,8 +52,8 @@ type Printer {
   lanes: List<u64> = [],
 }
   claim @columns.size == @fabric.hosts.size
-  claim every switch, has_hosts in @has_hosts {
-    has_hosts == @fabric.hosts.any(host => host.switch == switch)
+  claim every switch, is_source in @is_source {
+    is_source == @fabric.hosts.any(host => host.switch == switch)
   }
   claim marks_wide_switches(@is_wide, @columns)
   claim @has_lanes or every column in @columns { column.lanes.is_empty() }
@@ -91,7 +91,7 @@ fn Printer.new(fabric: Fabric, columns: [Column]) -> Printer {
   Printer {
     fabric,
     columns,
-    has_hosts: fabric.has_hosts(),
+    is_source: fabric.source_flags(),
     is_wide: find_wide_switches(fabric, columns),
     has_lanes: columns.any(column => not column.lanes.is_empty()),
     room: starts.sum(start => start.size + longest_end.size) + line_room,
@@ -135,12 +135,12 @@ fn Printer.add_line(self, switch: Size, id: Size, edit page: Page) {
   if not has_exit and host.switch != switch { return }
   port = if has_exit { @fabric.channels[column.channel(@fabric, switch)].port } else { host.port }
   page.add(@starts[id])
-  page.add(if @has_hosts[switch] { "{port} lane {column.lane(switch)}\n" } else { "{port}\n" })
+  page.add(if @is_source[switch] { "{port} lane {column.lane(switch)}\n" } else { "{port}\n" })
 }
 
 // What follows the port on every line, unless each line has a piece for its lane.
 fn Printer.line_end(self, switch: Size) -> Str {
-  if not @has_hosts[switch] { "\n" } else if @has_lanes { "" } else { " lane 0\n" }
+  if not @is_source[switch] { "\n" } else if @has_lanes { "" } else { " lane 0\n" }
 }
 
 fn Printer.port_pieces(self, switch: Size) -> [Piece; 256] {
@@ -170,7 +170,7 @@ inline fn Printer.add_pieces(
 ) -> Size {
   proved require @has_printed(page, switch, first) and @has_ports(switch, ports)
   proved require @band_start == switch - switch % band
-  proved require shows_lanes == (@has_hosts[switch] and @has_lanes)
+  proved require shows_lanes == (@is_source[switch] and @has_lanes)
   claim @has_printed(page, switch, result)
 
   is_narrow = not @is_wide[switch]
@@ -222,7 +222,7 @@ simd fn Printer.print(edit self, switch: Size, edit page: Page) {
   band_start = switch - switch % band
   if @band_start != band_start { @read_band(band_start) }
 
-  shows_lanes = @has_hosts[switch] and @has_lanes
+  shows_lanes = @is_source[switch] and @has_lanes
   ports = @port_pieces(switch)
   title = "switch {@fabric.switches[switch]}\n"
   page.text.grow_to(title.size + @room, 0)

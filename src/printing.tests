@@ -30,8 +30,8 @@ fn compare_with_plain(fabric: Fabric, columns: [Column]) {
 }
 
 test "the text is the plain version's" (seed: Int) {
-  plan = samples.plan_for(samples.damaged(seed))
-  compare_with_plain(plan.fabric, plan.columns)
+  sample = samples.routed(samples.damaged(seed))
+  compare_with_plain(sample.fabric, sample.columns)
 }
 
 test "so it is with names, ports and lanes of every length" (seed: Int) {
@@ -59,15 +59,15 @@ test "so it is with names, ports and lanes of every length" (seed: Int) {
 }
 
 test "and with more channels on a switch than a byte can count" {
-  plan = samples.plan_for(samples.bundle(each(255, 256, 300)))
-  compare_with_plain(plan.fabric, plan.columns)
+  sample = samples.routed(samples.bundle(each(255, 256, 300)))
+  compare_with_plain(sample.fabric, sample.columns)
 }
 
 test "and when only some of a switch's exits take more than a byte" {
-  var plan = samples.plan_for(samples.bundle(300))
-  for id, edit column in plan.columns[1..] { column.set_exit(0, 1 + id % 255) }
-  plan.columns[7].set_exit(0, each(255, 256, 257))
-  compare_with_plain(plan.fabric, plan.columns)
+  var sample = samples.routed(samples.bundle(300))
+  for id, edit column in sample.columns[1..] { column.set_exit(0, 1 + id % 255) }
+  sample.columns[7].set_exit(0, each(255, 256, 257))
+  compare_with_plain(sample.fabric, sample.columns)
 }
 
 test "and with long names at switches that have no hosts, or can't reach them" {
@@ -78,6 +78,6 @@ test "and with long names at switches that have no hosts, or can't reach them" {
     b: End { switch: u32(b), port: 9 },
   })
 
-  plan = samples.plan_for(Fabric(short.switches, hosts, cables))
-  compare_with_plain(plan.fabric, plan.columns)
+  sample = samples.routed(Fabric(short.switches, hosts, cables))
+  compare_with_plain(sample.fabric, sample.columns)
 }

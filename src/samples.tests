@@ -112,10 +112,15 @@ pub fn follow(fabric: Fabric, column: Column, start: Int) -> List<Int> {
 }
 
 // A fabric with its finished tables.
-pub data Plan { fabric: Fabric, columns: List<Column>, lane_count: Size, ranks: List<List<Int>> }
+pub data RoutedFabric {
+  fabric: Fabric,
+  columns: List<Column>,
+  lane_count: Size,
+  ranks: List<List<Int>>,
+}
 
-pub fn plan_for(fabric: Fabric) -> Plan {
+pub fn routed(fabric: Fabric) -> RoutedFabric {
   plan = planning.plan(fabric, 256)
   :suffice(ranks) = plan.lanes else panic("a sample fits in 256 lanes")
-  Plan { fabric, columns: plan.columns, lane_count: ranks.size, ranks }
+  RoutedFabric { fabric, columns: plan.columns, lane_count: ranks.size, ranks }
 }

@@ -1,64 +1,70 @@
 import ./plain/simulation as plain { Packet }
-import ./samples { Plan, plan_for }
+import ./samples { RoutedFabric, routed }
 import ./traffic
 
 // Each pair is a packet's sender and its receiver.
-fn receivers_of(plan: Plan, packets: [(Int, Int)]) -> List<List<u32>> {
-  var receivers = List.filled(plan.fabric.hosts.size, List<u32>())
+fn receivers_of(sample: RoutedFabric, packets: [(Int, Int)]) -> List<List<u32>> {
+  var receivers = List.filled(sample.fabric.hosts.size, List<u32>())
   for (sender, receiver) in packets { receivers[sender].push(u32(receiver)) }
   receivers
 }
 
-fn send(plan: Plan, packets: [(Int, Int)], flits: Positive, depth: Positive) -> Outcome {
-  settings = Settings { flits, depth, lane_count: plan.lane_count }
-  run(plan.fabric, plan.columns, receivers_of(plan, packets), settings)
+fn send(sample: RoutedFabric, packets: [(Int, Int)], flits: Positive, depth: Positive) -> Outcome {
+  settings = Settings { flits, depth, lane_count: sample.lane_count }
+  run(sample.fabric, sample.columns, receivers_of(sample, packets), settings)
 }
 
 // The first flit crosses 4 cables, and the other 9 follow one a tick. A buffer that has room for
 // only one flit halves that rate.
 test "a lone packet takes a tick for each cable and each further flit" {
-  plan = plan_for(samples.ring(5))
-  expect send(plan, [(0, 2)], 10, 2)
+  sample = routed(samples.ring(5))
+  expect send(sample, [(0, 2)], 10, 2)
     == Outcome { delivered: 1, ticks: 14, total_latency: 13, frozen_on: [] }
 
-  expect send(plan, [(0, 2)], 10, 1).total_latency == 4 + 2 * 9
-  expect send(plan, [(0, 2)], 1, 1).total_latency == 4
+  expect send(sample, [(0, 2)], 10, 1).total_latency == 4 + 2 * 9
+  expect send(sample, [(0, 2)], 1, 1).total_latency == 4
 }
 
 test "two lanes share one cable's time" {
-  var plan = plan_for(samples.build(2, [0, 0, 1, 1], [(0, 1)]))
-  plan.columns[3].set_lane(0, 1)
-  plan.lane_count = 2
-  outcome = send(plan, [(0, 2), (1, 3)], 50, 2)
+  var sample = routed(samples.build(2, [0, 0, 1, 1], [(0, 1)]))
+  sample.columns[3].set_lane(0, 1)
+  sample.lane_count = 2
+  outcome = send(sample, [(0, 2), (1, 3)], 50, 2)
 
   // The 100 flits take turns, so the packets end a tick apart.
   expect outcome.ticks == 103 and outcome.total_latency == 101 + 102
 }
 
 test "a ring freezes in one lane, and not in the tables' lanes" {
-  plan = plan_for(samples.ring(5))
+  sample = routed(samples.ring(5))
   packets = List.filled_by(5, i => (i, (i + 2) % 5))
-  expect send(plan, packets, 8, 2).delivered == 5
+  expect send(sample, packets, 8, 2).delivered == 5
 
   settings = Settings { flits: 8, depth: 2, lane_count: none }
-  frozen = run(plan.fabric, plan.columns, receivers_of(plan, packets), settings)
+  frozen = run(sample.fabric, sample.columns, receivers_of(sample, packets), settings)
   expect frozen.delivered == 0
-  expect frozen.frozen_on.map(id => plan.fabric.channels[id].to) == [1, 2, 3, 4, 0]
+  expect frozen.frozen_on.map(id => sample.fabric.channels[id].to) == [1, 2, 3, 4, 0]
 }
 
 // Tries the tables' lanes, and then a single lane, which may freeze.
-fn compare_with_plain(plan: Plan, count: u32, seed: Int, flits: Positive, depth: Positive) {
-  receivers = traffic.uniform(plan.fabric, count, seed)
+fn compare_with_plain(
+  sample: RoutedFabric,
+  count: u32,
+  seed: Int,
+  flits: Positive,
+  depth: Positive,
+) {
+  receivers = traffic.uniform(sample.fabric, count, seed)
   var packets = List<Packet>()
   for sender, list in receivers {
     for receiver in list { packets.push(Packet { sender: u32(sender), receiver }) }
   }
 
-  lane_counts: List<Size?> = [plan.lane_count, none]
+  lane_counts: List<Size?> = [sample.lane_count, none]
   for lane_count in lane_counts {
     settings = Settings { flits, depth, lane_count }
-    outcome = run(plan.fabric, plan.columns, receivers, settings)
-    var expected = plain.run(plan.fabric, plan.columns, packets, settings)
+    outcome = run(sample.fabric, sample.columns, receivers, settings)
+    var expected = plain.run(sample.fabric, sample.columns, packets, settings)
     if not expected.frozen_on.is_empty() { expected.total_latency = 0 }
     expect outcome == expected
     expect lane_count is none or outcome.delivered == packets.size
@@ -68,18 +74,18 @@ fn compare_with_plain(plan: Plan, count: u32, seed: Int, flits: Positive, depth:
 type Small = u32 where 1 <= it <= 6
 
 test "the outcome is the plain simulation's" (seed: Int, flits: Small, depth: Small) {
-  compare_with_plain(plan_for(samples.damaged(seed)), 8, seed, flits, depth)
+  compare_with_plain(routed(samples.damaged(seed)), 8, seed, flits, depth)
 }
 
 test "so it is in a torus and a fat tree, with buffers of any depth" {
-  plan = plan_for(if each(true, false) { samples.torus(6) } else { samples.fat_tree(6, 4) })
-  compare_with_plain(plan, 6, 1, 16, each(1, 2, Positive(u32.max_value())))
+  sample = routed(if each(true, false) { samples.torus(6) } else { samples.fat_tree(6, 4) })
+  compare_with_plain(sample, 6, 1, 16, each(1, 2, Positive(u32.max_value())))
 }
 
 // With room for one flit there are gaps, and a packet can find a link in use by the buffer's
 // holder.
 test "and in a crowded single lane" {
-  compare_with_plain(plan_for(samples.fat_tree(8, 6)), 12, each(1..4), each(1, 2, 5), each(1, 2))
+  compare_with_plain(routed(samples.fat_tree(8, 6)), 12, each(1..4), each(1, 2, 5), each(1, 2))
 }
 
 fn Network.ready_ids(self) -> List<StageId> { @ready.ids[..@ready.size].filter(id => id != idle) }
@@ -89,11 +95,11 @@ test "the shortcut for one lane readies the same stages as the long way, in ever
   flits: Small,
   depth: Small,
 ) {
-  plan = plan_for(each(samples.damaged(seed), samples.fat_tree(4, 3)))
-  receivers = traffic.uniform(plan.fabric, 6, seed)
+  sample = routed(each(samples.damaged(seed), samples.fat_tree(4, 3)))
+  receivers = traffic.uniform(sample.fabric, 6, seed)
   settings = Settings { flits, depth: depth + 1, lane_count: none }
-  var quick = Network(plan.fabric, plan.columns, receivers, settings)
-  var long = Network(plan.fabric, plan.columns, receivers, settings, may_stream: false)
+  var quick = Network(sample.fabric, sample.columns, receivers, settings)
+  var long = Network(sample.fabric, sample.columns, receivers, settings, may_stream: false)
   expect quick.stages.is_streaming and not long.stages.is_streaming
   while not long.ready_ids().is_empty() {
     quick.tick()

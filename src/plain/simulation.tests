@@ -20,9 +20,9 @@ test "when every host sends to every other at once, all packets arrive" (
   flits: Small,
   depth: Small,
 ) {
-  plan = samples.plan_for(samples.damaged(seed))
+  sample = samples.routed(samples.damaged(seed))
   var packets = List<Packet>()
-  for group in plan.fabric.host_groups() {
+  for group in sample.fabric.host_groups() {
     for sender in group {
       for receiver in group {
         packets.push(Packet { sender: u32(sender), receiver: u32(receiver) })
@@ -30,8 +30,8 @@ test "when every host sends to every other at once, all packets arrive" (
     }
   }
 
-  settings = Settings { flits, depth, lane_count: plan.lane_count }
-  var network = Network(plan.fabric, plan.columns, packets, settings)
+  settings = Settings { flits, depth, lane_count: sample.lane_count }
+  var network = Network(sample.fabric, sample.columns, packets, settings)
   while not network.ready.is_empty() {
     network.tick()
     network.expect_none_oversleeps()

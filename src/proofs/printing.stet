@@ -26,7 +26,7 @@ spec fn Printer.has_printed(self, page: Page, switch: Size, count: Int) -> Bool 
 // Each exit's piece has its port and the end of the line, unless it's empty.
 spec fn Printer.has_ports(self, switch: Size, ports: [Piece; 256]) -> Bool {
   switch < @is_wide.size
-    and switch < @has_hosts.size
+    and switch < @is_source.size
     and switch < @fabric.first_channel.size
     and every exit, piece in ports {
       piece.size() == 0
