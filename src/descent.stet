@@ -84,55 +84,3 @@ pub fn Descent.distances(self) -> List<u32> {
 
   distances
 }
-
-pub const tile_width = 16
-
-// Up to `tile_width` switches at one distance from home, from place `first` on.
-pub data Tile { first: Place, size: u32, first_row: u32, end_row: u32 }
-
-// The steps laid out for vector code. A tile has a row of cells for each switch that its own step
-// to, with a cell for each of them. Switches that were reached together tend to share neighbors, so
-// in a cluster such as a fat tree most cells have a step.
-pub data Tiling {
-  tiles: List<Tile>,
-  targets: List<Place>,  // where each row's steps lead
-  cells: List<u32>,      // of each step, counting across the rows
-}
-
-pub fn Tiling.new(descent: Descent) -> Tiling {
-  var tiles = List<Tile>(), targets = List<Place>(), cells = List.filled(descent.steps.size, u32(0))
-
-  // For each place, the cell after the latest that leads there.
-  var next_cell = List.filled(descent.order.size, 0)
-  for level in 1..descent.level_ends.size {
-    level_end: Int = descent.level_ends[level]
-    for first in Int(descent.level_ends[level - 1])..level_end by tile_width {
-      (size, first_row) = (min(tile_width, level_end - first), targets.size)
-      for column in 0..size {
-        for i in descent.first_step[first + column]..descent.first_step[first + column + 1] {
-          to = descent.steps[i].to
-          latest = next_cell[to] - 1
-          var cell = (latest & -tile_width) + column
-
-          // Parallel cables take a row each.
-          if latest < first_row * tile_width or cell == latest {
-            cell = targets.size * tile_width + column
-            targets.push(to)
-          }
-
-          next_cell[to] = cell + 1
-          cells[i] = u32(cell)
-        }
-      }
-
-      tiles.push(Tile {
-        first: Place(first),
-        size: u32(size),
-        first_row: u32(first_row),
-        end_row: u32(targets.size),
-      })
-    }
-  }
-
-  Tiling { tiles, targets, cells }
-}

@@ -4,13 +4,64 @@
 // A channel's *key* has its load in the high bits and its exit in the low ones. So the least sum of
 // a key and the load that lies beyond gives both the lightest path and the exit that starts it, and
 // a tie goes to the lowest port.
-import ./descent { Descent, Place, Tiling, tile_width }
+import ./descent { Descent, Place }
 import ./fabric { Fabric, SwitchId }
 import ./tables { Column }
 
+const tile_width = 16
+
+// Up to `tile_width` switches at one distance from home, from place `first` on.
+type Tile { first: Place, first_row: u32, end_row: u32 }
+
+// The steps laid out for vector code. A tile has a row of cells for each switch that its own step
+// to, with a cell for each of them. Switches that were reached together tend to share neighbors, so
+// in a cluster such as a fat tree most cells have a step.
+type Tiling {
+  tiles: List<Tile>,
+  targets: List<Place>,  // where each row's steps lead
+  cells: List<u32>,      // of each step, counting across the rows
+}
+
+fn Tiling.new(descent: Descent) -> Tiling {
+  var tiles = List<Tile>(), targets = List<Place>(), cells = List.filled(descent.steps.size, u32(0))
+
+  // For each place, the cell after the latest that leads there.
+  var next_cell = List.filled(descent.order.size, 0)
+  for level in 1..descent.level_ends.size {
+    level_end: Int = descent.level_ends[level]
+    for first in Int(descent.level_ends[level - 1])..level_end by tile_width {
+      (size, first_row) = (min(tile_width, level_end - first), targets.size)
+      for column in 0..size {
+        for i in descent.first_step[first + column]..descent.first_step[first + column + 1] {
+          to = descent.steps[i].to
+          latest = next_cell[to] - 1
+          var cell = (latest & -tile_width) + column
+
+          // Parallel cables take a row each.
+          if latest < first_row * tile_width or cell == latest {
+            cell = targets.size * tile_width + column
+            targets.push(to)
+          }
+
+          next_cell[to] = cell + 1
+          cells[i] = u32(cell)
+        }
+      }
+
+      tiles.push(Tile {
+        first: Place(first),
+        first_row: u32(first_row),
+        end_row: u32(targets.size),
+      })
+    }
+  }
+
+  Tiling { tiles, targets, cells }
+}
+
 // What can be worked out ahead for the routes to one switch's hosts.
-pub data Survey {
-  descent: Descent,
+pub type Survey {
+  pub readonly descent: Descent,
   tiling: Tiling?,
   senders: List<u32>,  // how many hosts are at each place
 }
