@@ -37,9 +37,8 @@ fn Fan.new(fabric: Fabric, near: [u32], far: [u32]) -> Fan {
     fan.bits.push(counts[switch])
     counts[switch] += 1
 
-    first = fabric.first_channel[far[id]]
-    fan.rows.push(Row { byte, first })
-    byte += (fabric.first_channel[far[id] + 1] - first).ceil_div(8)
+    fan.rows.push(Row { byte, first: fabric.first_channel[far[id]] })
+    byte += u32(fabric.channels_from(far[id]).size.ceil_div(8))
   }
 
   fan.rows.push(Row { byte, first: 0 })

@@ -41,8 +41,8 @@ inline fn search(fabric: Fabric, home: SwitchId, is_sparse: Bool) -> Descent {
     level_end = Place(reached)
     for place in level_start..level_end {
       switch = order[place]
-      first = fabric.first_channel[switch]
-      for i, switch_ahead in fabric.far_ends[first..fabric.first_channel[switch + 1]] {
+      first = fabric.channel_of(switch, exit: 1)
+      for i, switch_ahead in fabric.neighbors(switch) {
         to = places[switch_ahead]
         steps[step_count] = Step { channel: ChannelId(first + i), to }
         step_count += Int(to < level_start)

@@ -106,6 +106,25 @@ pub fn Fabric.new(take switches: List<Text>, take hosts: List<Host>, cables: [Ca
   Fabric { switches, hosts, channels, first_channel, far_ends }
 }
 
+// Returns the channels that leave a switch, in order of port.
+pub inline fn Fabric.channels_from(self, switch: Int) -> [Channel] {
+  @channels[@first_channel[switch]..@first_channel[switch + 1]]
+}
+
+// Returns the switch that each of those leads to.
+pub inline fn Fabric.neighbors(self, switch: Int) -> [SwitchId] {
+  @far_ends[@first_channel[switch]..@first_channel[switch + 1]]
+}
+
+// A channel's *exit* is its number among those that leave its switch, counting from 1.
+pub inline fn Fabric.exit_of(self, switch: Int, channel: Int) -> Int {
+  channel - @first_channel[switch] + 1
+}
+
+pub inline fn Fabric.channel_of(self, switch: Int, exit: u32) -> ChannelId {
+  @first_channel[switch] + (exit - 1)
+}
+
 // Names a channel by the port that it leaves from and the switch that it leads to, as in a:2->b.
 pub fn Fabric.channel_name(self, id: ChannelId) -> Text {
   channel = @channels[id]
@@ -146,7 +165,7 @@ pub fn Fabric.islands(self) -> List<SwitchId> {
     if island[start] != start { continue }
     pending.push(SwitchId(start))
     while pending.pop() is some(switch) {
-      for channel in @channels[@first_channel[switch]..@first_channel[switch + 1]] {
+      for channel in @channels_from(switch) {
         if island[channel.to] == start { continue }
         island[channel.to] = SwitchId(start)
         pending.push(channel.to)

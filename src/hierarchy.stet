@@ -36,10 +36,6 @@ fn goes_first(a: Candidate, b: Candidate) -> Bool {
   a.score > b.score or (a.score == b.score and a.since < b.since)
 }
 
-fn neighbors(fabric: Fabric, switch: SwitchId) -> [SwitchId] {
-  fabric.far_ends[fabric.first_channel[switch]..fabric.first_channel[switch + 1]]
-}
-
 fn Hierarchy.add_island(edit self, fabric: Fabric, root: SwitchId, preference: Preference) {
   var cables_up = List.filled(@positions.size, Size(0)), since = copy cables_up
   var candidates = Heap.of([Candidate { switch: root, score: 0.0, since: 0 }], goes_first)
@@ -48,7 +44,7 @@ fn Hierarchy.add_island(edit self, fabric: Fabric, root: SwitchId, preference: P
     if @positions[next.switch] > 0 { continue }
     position += 1
     @positions[next.switch] = position
-    for switch in neighbors(fabric, next.switch) {
+    for switch in fabric.neighbors(next.switch) {
       if @positions[switch] > 0 { continue }
       if cables_up[switch] == 0 {
         seen += 1
@@ -56,7 +52,7 @@ fn Hierarchy.add_island(edit self, fabric: Fabric, root: SwitchId, preference: P
       }
 
       cables_up[switch] += 1
-      score = preference.score(cables_up[switch], neighbors(fabric, switch).size, since[switch])
+      score = preference.score(cables_up[switch], fabric.neighbors(switch).size, since[switch])
       candidates.push(Candidate { switch, score, since: since[switch] }, goes_first)
     }
   }
@@ -100,7 +96,7 @@ fn remoteness(fabric: Fabric, sources: [SwitchId], source: SwitchId) -> Int {
 fn Rooting.roots(self, fabric: Fabric) -> List<SwitchId> {
   sources = fabric.sources()
   ranked = sources.map(root => {
-    cables = neighbors(fabric, root).size
+    cables = fabric.neighbors(root).size
     merit: Int = match self {
       :best_connected => cables
       :most_remote => remoteness(fabric, sources, root)

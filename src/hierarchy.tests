@@ -14,7 +14,7 @@ test "each island with hosts has one root, and its other switches have a way up"
     for switch, parent in hierarchy.parents {
       if hierarchy.positions[switch] <= 1 { continue }
       expect 0 < hierarchy.positions[parent] < hierarchy.positions[switch]
-      expect neighbors(fabric, SwitchId(switch)).has(parent)
+      expect fabric.neighbors(switch).has(parent)
     }
   }
 }

@@ -147,7 +147,7 @@ fn Printer.port_pieces(self, switch: Size) -> [Piece; 256] {
   claim @has_ports(switch, result)
 
   end = @line_end(switch)
-  channels = @fabric.channels[@fabric.first_channel[switch]..@fabric.first_channel[switch + 1]]
+  channels = @fabric.channels_from(switch)
   var ports = [Piece(""); 256]
   if not @is_wide[switch] {
     for place, channel in channels.first_items(255) {

@@ -217,7 +217,7 @@ fn Router.route(self, home: SwitchId) -> Column {
   for switch, found in @find_ways(home) {
     way = found else continue
     if switch == home { continue }
-    column.set_exit(switch, way.channel - @fabric.first_channel[switch] + 1)
+    column.set_exit(switch, @fabric.exit_of(switch, way.channel))
     if @host_counts[switch] > 0 { column.set_lane(switch, Lane(way.open.trailing_zeros())) }
   }
 

@@ -87,10 +87,8 @@ pub type Balancer {
 }
 
 pub fn Balancer.new(fabric: Fabric) -> Balancer {
-  keys: List<Int> = List.filled_by(
-    fabric.channels.size,
-    id => id - fabric.first_channel[fabric.channels[id].from] + 1,
-  )
+  keys: List<Int> =
+    List.filled_by(fabric.channels.size, id => fabric.exit_of(fabric.channels[id].from, id))
 
   top_key = keys.max() else 0
   Balancer { exit_bits: u32(top_key).bit_width(), keys, top_key }
@@ -131,7 +129,7 @@ fn Balancer.route_by_steps(edit self, fabric: Fabric, survey: Survey) -> Column 
   var column = Column(fabric), passing = copy survey.senders, top_key = @top_key
   for place in reverse 1..order.size {
     (switch, exit) = (order[place], least[place] & exit_mask)
-    channel = fabric.first_channel[switch] + exit - 1
+    channel = fabric.channel_of(switch, u32(exit))
     keys[channel] += Int(passing[place]) << exit_bits
     top_key = max(top_key, keys[channel])
     passing[places[fabric.far_ends[channel]]] += passing[place]

@@ -8,8 +8,8 @@ pub type Lane = u8
 
 // What every switch does with the packets for one host. The tables have a Column for each host.
 //
-// A switch's *exit* is the channel that it sends them along, counting its own channels from 1, or 0
-// for none. The tables are most of the program's memory, so lists of zeros are left empty.
+// Each switch has the exit of the channel that it sends them along (see Fabric.exit_of), or 0 for
+// none. The tables are most of the program's memory, so lists of zeros are left empty.
 pub data Column {
   exits: List<u8> = [],        // the low byte of each switch's exit
   high_exits: List<u32> = [],  // the rest, which only a switch with over 255 channels needs
@@ -75,19 +75,19 @@ pub inline fn Column.channel(self, fabric: Fabric, switch: Int) -> ChannelId {
   claim result == @channel_at(fabric, switch)
 
   exit = @exit(switch)
-  if exit == 0 { no_channel } else { ChannelId(fabric.first_channel[switch] + exit - 1) }
+  if exit == 0 { no_channel } else { fabric.channel_of(switch, u32(exit)) }
 }
 
 // Returns the channel that each switch sends the packets along.
 pub simd fn Column.next(self, fabric: Fabric) -> List<ChannelId> {
+  require @exits.size <= fabric.first_channel.size  // This saves a test for each switch.
   claim result == @channels(fabric)
 
   if not @high_exits.is_empty() {
     return List.filled_by(@exits.size, switch => @channel(fabric, switch))
   }
 
-  first = fabric.first_channel[..@exits.size]
   List.filled_by(@exits.size, switch => {
-    if @exits[switch] == 0 { no_channel } else { first[switch] + (ChannelId(@exits[switch]) - 1) }
+    if @exits[switch] == 0 { no_channel } else { fabric.channel_of(switch, @exits[switch]) }
   })
 }

@@ -34,9 +34,8 @@ type Layer {
 fn Layout.new(fabric: Fabric) -> Layout {
   var hops = List<Hop>(), turn_count = 0
   for to in fabric.far_ends {
-    first: Int = fabric.first_channel[to]
-    hops.push(Hop { to, turn_offset: turn_count - first })
-    turn_count += fabric.first_channel[to + 1] - first
+    hops.push(Hop { to, turn_offset: turn_count - fabric.first_channel[to] })
+    turn_count += fabric.channels_from(to).size
   }
 
   Layout { hops, turn_count }
