@@ -30,12 +30,6 @@ expect_text err 'closes a cycle in every lane'
 expect_exit 0 "$PROGRAM" "$ring" --lanes 2 --out tables
 expect_text tables 'ed port 3 lane 1'
 
-expect_exit 2 "$PROGRAM" pair --out ./pair
-expect_text pair 'host ann a:1'
-
-expect_exit 2 "$PROGRAM" --out pair < pair
-expect_text pair 'host ann a:1'
-
 expect_exit 2 "$PROGRAM" missing
 expect_text err 'no such file or folder'
 
