@@ -108,7 +108,8 @@ def audit_tables(wiring, available, tables, report):
 
     # Every switch, with hosts or not, has a route to just the hosts that it can reach.
     switches = re.findall(r"^switch (\S+)", wiring, re.MULTILINE)
-    assert set(ports) == {(s, to) for s in switches for to in distances_from(s, far_end) if to in homes}
+    reached = {switch: distances_from(switch, far_end) for switch in switches}
+    assert set(ports) == {(s, host) for s in switches for host in homes if host in reached[s]}
     assert set(lanes) == {(s, host) for s, host in ports if s in homes.values()}
     routes = {pair: follow(*pair, ports, far_end) for pair in ports}
 
@@ -121,7 +122,7 @@ def audit_tables(wiring, available, tables, report):
 
 
 def audit_shortest_routes(wiring):
-    """Checks the tables in the default of 8 lanes, and the shortage in each number that's too few."""
+    """Checks the tables in the default of 8 lanes, and each shortage that fewer would give."""
     code, tables, report = run_with(wiring, "")
     assert code == 0, report
     assert run_with(wiring, "--out tables") == (0, "", report)
